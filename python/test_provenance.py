@@ -1,0 +1,41 @@
+import unittest
+
+from provenance import Date, Entry, LineError, split_line, write_line
+
+LINE = "Ada Vane, Ghent, 1888; [Galerie Roux, until around May 1900]. Ben Keel, before 1931 to 2 June 1950."
+ENTRIES = [
+    Entry("Ada Vane", "Ghent", start=Date(1888)),
+    Entry("Galerie Roux", is_dealer=True, is_direct=True, end=Date(1900, 5, qualifier="around")),
+    Entry("Ben Keel", start=Date(1931, qualifier="before"), end=Date(1950, 6, 2)),
+]
+
+
+class ProvenanceTest(unittest.TestCase):
+    def test_writes_a_line(self):
+        self.assertEqual(write_line(ENTRIES), LINE)
+
+    def test_splits_a_line(self):
+        self.assertEqual(split_line(LINE), ENTRIES)
+
+    def test_awkward_names_are_quoted_and_read_back(self):
+        for words in ["John D. Keel", "Madame X", "Roe & Co", "Keel, Son", "Salon 1900", "until"]:
+            entries = [Entry(words), Entry("Ada", words), Entry("Ben")]
+            self.assertEqual(write_line(entries), f'"{words}". Ada, "{words}". Ben.')
+            self.assertEqual(split_line(write_line(entries)), entries)
+
+    def test_abbreviations_are_not_gaps(self):
+        self.assertEqual(
+            split_line("Dr. J. Keel, St. Ives, c. 1900."),
+            [Entry("Dr. J. Keel", "St. Ives", start=Date(1900, qualifier="around"))],
+        )
+
+    def test_an_unknown_date_is_left_in_the_place(self):
+        self.assertEqual(split_line("Ada, Ghent, 1920s."), [Entry("Ada", "Ghent, 1920s")])
+
+    def test_refuses_to_split(self):
+        for line in ["", "Ada;; Ben.", "Ada;", "Ada, 30 February 1900."]:
+            self.assertRaises(LineError, split_line, line)
+
+    def test_refuses_to_write(self):
+        for entries in [[], [Entry("")], [Entry("[Ada]")], [Entry("Ada", is_direct=True)]]:
+            self.assertRaises(LineError, write_line, entries)
