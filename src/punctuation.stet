@@ -1,0 +1,64 @@
+// Finds the semicolons and full stops that separate a line's entries.
+//
+// Taking a gap's full stop for an abbreviation's would join two entries and hide the gap. So a full
+// stop stays in a name only where the entry can't have ended, and a doubtful one is refused.
+import unicode
+
+const titles: List<Text> = ["Mr", "Mrs", "Ms", "Dr", "St", "Mme", "Mlle", "Prof", "Rev"]
+const suffixes: List<Text> = ["Co", "Ltd", "Inc", "Jr", "Sr", "Bros"]
+
+// The full stop after `word` may be a gap, or part of a name.
+pub data DoubtfulStop { word: Text }
+
+// Where a mark leaves the reader. `name_start` follows the initials and titles that begin a name.
+type Position = entry_start | name_start | place_start | inside
+
+// Returns where each entry ends: at its separator, or for the last one, at the end of the text. The
+// text is a line without its final full stop.
+pub fn entry_ends(text: Str) -> List<Size> {
+  var ends = List<Size>(), is_quoted = false
+
+  var words_start: Size = 0, position = Position.entry_start
+  for at, byte in text.bytes {
+    if byte == '"' { is_quoted = not is_quoted }
+    if is_quoted or byte is not (';' | ',' | '.') { continue }
+
+    position = match byte {
+      ';' => :entry_start
+      ',' => :place_start
+      else => after_stop(text[words_start..at], text[at + 1..], position)
+    }
+
+    if position == :entry_start { ends.push(at) }
+    words_start = at + 1
+  }
+
+  ends.push(text.size)
+  ends
+}
+
+// `before` is the text since the previous mark, which left the reader at `position`.
+fn after_stop(before: Str, after: Str, position: Position) -> Position {
+  (others, word) = unicode.split_suffix_where(before, char => not is_word_break(char))
+  if word == "c" { return :inside }  // This is "circa", as in "c. 1920".
+
+  is_prefix = is_initial(word) or titles.has(word)
+  if not is_prefix and not suffixes.has(word) { return :entry_start }
+
+  // As in "Dr. J.-P. Keel, St. Ives".
+  if others.chars.all(is_word_break) {
+    if is_prefix and position is :entry_start | :name_start { return :name_start }
+    if word == "St" and position == :place_start { return :inside }
+  }
+
+  // As in "Roe & Co., Washington D.C.; Ada".
+  if after.is_empty() or after[0] is ',' | ';' | '.' | ']' | ')' { return :inside }
+  if is_initial(word) and is_initial(after.cut('.').0) { return :inside }
+  fail DoubtfulStop { word }
+}
+
+fn is_word_break(char: Char) -> Bool { char.is_space() or char is '-' | '[' | '(' }
+
+fn is_initial(word: Str) -> Bool {
+  unicode.grapheme_count(word) == 1 and word.chars.any(unicode.is_upper)
+}

@@ -1,0 +1,42 @@
+// Shows the text with a bar in place of each separator.
+fn marked(text: Str) -> Text {
+  var parts = List<Str>(), start = 0
+  for end in entry_ends(text) {
+    parts.push(text[start..end])
+    start = end + 1
+  }
+
+  parts.join("|")
+}
+
+test "semicolons and full stops separate entries" {
+  expect marked("Ada, 1900; Ben. Cy") == "Ada, 1900| Ben| Cy"
+  expect marked("Ada, Ghent.Ben;Cy") == "Ada, Ghent|Ben|Cy"
+  expect marked("Louis XV. [Roux]. private collection") == "Louis XV| [Roux]| private collection"
+  expect marked("") == ""
+}
+
+test "a full stop stays where the entry can't have ended" {
+  text = each(
+    "Dr. J.-P. Keel, St. Ives, c. 1900 to c. 1910",
+    "[É. Roux & Co.]",
+    "Roe & Co., Washington, D.C., 1900",
+    "Ada, Washington D.C.",
+    `"John D. Keel", "Bond St. Arcade"`,
+  )
+
+  expect marked(text) == text
+}
+
+test "a separator can follow an abbreviation or a quote" {
+  expect marked("Roe & Co.; Ben Keel Jr.. Cy") == "Roe & Co.| Ben Keel Jr.| Cy"
+  expect marked(`"Madame X". Ben`) == `"Madame X"| Ben`
+}
+
+test "a full stop that may be a gap is refused" {
+  expect entry_ends(each("Madame X. Ben", "Madame X.Ben")) fails DoubtfulStop { word: "X" }
+  expect entry_ends("Roe & Co. Ben") fails DoubtfulStop { word: "Co" }
+  expect entry_ends("Ada, Bond St. Ben") fails DoubtfulStop { word: "St" }
+  expect entry_ends("Ada, Washington, D.C. Ben") fails DoubtfulStop { word: "C" }
+  expect entry_ends("Ada, Washington D.C. Ben") fails DoubtfulStop { word: "C" }
+}
