@@ -39,7 +39,7 @@ pub fn entry_ends(text: Str) -> List<Size> {
 
 // `before` is the text since the previous mark, which left the reader at `position`.
 fn after_stop(before: Str, after: Str, position: Position) -> Position {
-  (others, word) = unicode.split_suffix_where(before, char => not is_word_break(char))
+  (others, word) = split_last_word(before)
   if word == "c" { return :inside }  // This is "circa", as in "c. 1920".
 
   is_prefix = is_initial(word) or titles.has(word)
@@ -55,6 +55,16 @@ fn after_stop(before: Str, after: Str, position: Position) -> Position {
   if after.is_empty() or after[0] is ',' | ';' | '.' | ']' | ')' { return :inside }
   if is_initial(word) and is_initial(after.cut('.').0) { return :inside }
   fail DoubtfulStop { word }
+}
+
+// Says whether the text has a "c.", which `entry_ends` never takes for a gap.
+pub fn has_circa(text: Str) -> Bool {
+  parts = text.split('.').list()
+  parts[..parts.size - 1].any(part => split_last_word(part).1 == "c")
+}
+
+fn split_last_word(text: Str) -> (Str, Str) {
+  unicode.split_suffix_where(text, char => not is_word_break(char))
 }
 
 fn is_word_break(char: Char) -> Bool { char.is_space() or char is '-' | '[' | '(' }

@@ -1,0 +1,146 @@
+// Reads a provenance line. Unlike the Python reader that it replaces, it refuses what it can't be
+// sure of.
+import unicode
+import ./dates { Span }
+import ./entries { Entry, Link, Role }
+import ./punctuation
+
+// Why a line was refused. Each text is the part of the line that's at fault.
+pub type Refusal =
+  | doubtful_stop(Text)
+  | blank_field
+  | stray_bracket(Text)
+  | bad_dates(Text)
+  | bad_words(Text)
+
+pub fn Refusal.explain(self) -> Text {
+  match self {
+    :doubtful_stop(word) =>
+      "the full stop in \"{word}.\" may or may not be a gap, so put that name or place in quotes"
+    :blank_field => "a name or a place is missing"
+    :stray_bracket(text) => "brackets have to enclose one whole entry: {text}"
+    :bad_dates(text) => "these aren't dates, and such a place would need quotes: {text}"
+    :bad_words(text) =>
+      "a name or a place with digits or punctuation needs quotes around it: {text}"
+  }
+}
+
+pub fn read_line(line: Str) -> List<Entry> {
+  text = unicode.trim(line).trim_suffix(".")
+  ends = punctuation.entry_ends(text) catch e { fail Refusal.doubtful_stop(e.word) }
+  read_entries(text, ends)
+}
+
+spec fn start_of(ends: [Size], index: Int) -> Int {
+  if index == 0 { 0 } else { ends[index - 1] + 1 }
+}
+
+spec fn has_bracket(text: [u8]) -> Bool {
+  any byte in text { byte is '[' | ']' | '(' | ')' }
+}
+
+// Reads one entry from each part of the text. `ends` says where the parts end.
+fn read_entries(text: Str, ends: [Size]) -> List<Entry> {
+  claim if succeeds { result.size == ends.size }
+
+  // **No gap becomes a transfer.** An entry is direct exactly when a semicolon comes before it.
+  claim if succeeds {
+    every index, entry in result {
+      (entry.link == :direct) == (index > 0 and text.bytes[ends[index - 1]] == ';')
+    }
+  }
+
+  // **No dealer becomes an owner.** An entry is an owner exactly when it has no bracket in it.
+  claim if succeeds {
+    every index, entry in result {
+      (entry.role == :owner) == not has_bracket(text.bytes[start_of(ends, index)..ends[index]])
+    }
+  }
+
+  var found = List<Entry>()
+  for index, end in ends {
+    start = if index == 0 { 0 } else { ends[index - 1] + 1 }
+    link: Link = if index > 0 and text[start - 1] == ';' { :direct } else { :gap }
+    found.push(read_entry(text[start..end], link))
+  }
+
+  found
+}
+
+fn read_entry(text: Str, link: Link) -> Entry {
+  claim if succeeds { result.link == link }
+  claim if succeeds { (result.role == :owner) == not has_bracket(text.bytes) }
+
+  role: Role = if text.bytes.any(is_bracket) { :dealer } else { :owner }
+  var fields = split_fields(if role == :dealer { inside_brackets(text) } else { text })
+  var span = Span {}
+  if fields.size > 1 and looks_like_dates(fields[fields.size - 1]) {
+    last = fields.remove(fields.size - 1)
+    span = dates.read_span(last) else fail Refusal.bad_dates(last)
+  }
+
+  name = read_words(fields[0])
+  place = fields[1..].map(field => read_words(field)).join(", ")
+  Entry { name, place, role, link, span }
+}
+
+fn is_bracket(byte: u8) -> Bool { byte is '[' | ']' | '(' | ')' }
+
+fn inside_brackets(text: Str) -> Str {
+  entry = unicode.trim(text)
+  is_enclosed = (entry.starts_with("[") and entry.ends_with("]"))
+    or (entry.starts_with("(") and entry.ends_with(")"))
+  if not is_enclosed or entry.bytes.count(is_bracket) != 2 { fail Refusal.stray_bracket(entry) }
+  entry[1..entry.size - 1]
+}
+
+// Splits at the commas that are outside quotes, and trims each part.
+fn split_fields(text: Str) -> List<Str> {
+  var fields = List<Str>(), start = 0, is_quoted = false
+  for at, byte in text.bytes {
+    if byte == '"' { is_quoted = not is_quoted }
+    if byte == ',' and not is_quoted {
+      fields.push(unicode.trim(text[start..at]))
+      start = at + 1
+    }
+  }
+
+  fields.push(unicode.trim(text[start..]))
+  fields
+}
+
+fn looks_like_dates(field: Str) -> Bool {
+  not field.has('"') and (dates.begins_like_date(field) or field.bytes.any(byte => byte.is_digit()))
+}
+
+// Reads a name or a place.
+fn read_words(field: Str) -> Str {
+  quoted = between_quotes(field)
+  words = quoted else field
+  if unicode.trim(words).is_empty() { fail Refusal.blank_field }
+
+  is_valid = if quoted is none {
+    is_plain(words)
+  } else {
+    not words.has('"') and not words.has(';')
+  }
+
+  if not is_valid { fail Refusal.bad_words(field) }
+  words
+}
+
+fn between_quotes(field: Str) -> Str? { (try field.strip_prefix("\"")).strip_suffix("\"") }
+
+// Plain words can't be a misplaced date or a mistyped mark. "c." is only for dates.
+fn is_plain(words: Str) -> Bool {
+  words.chars.all(is_plain_char)
+    and not dates.begins_like_date(words)
+    and not punctuation.has_circa(words)
+}
+
+fn is_plain_char(char: Char) -> Bool {
+  unicode.is_letter(char)
+    or unicode.category(char).label.starts_with("M")  // This is an accent typed by itself.
+    or char.is_space()
+    or char is '.' | '\'' | '’' | '-' | '&'
+}
