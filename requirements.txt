@@ -1,0 +1,1 @@
+# files: python/provenance.py
