@@ -1,0 +1,50 @@
+import ./dates { Date }
+
+test "works have a line, and any number of exhibitions" {
+  text = """
+    # A comment.
+    work: Harbour: Dusk
+    line: Ada; Ben.
+    exhibition: 1902 | Salon | Ada
+    exhibition: 1902 | Winter Show
+
+    work: Pears
+    line: [Roux
+    """
+
+  span = Span { start: Date { year: 1902 } }
+  expect read(each(text, "\u{feff}" + text.replace("\n", "\r\n"))) == [
+    Work {
+      title: "Harbour: Dusk",
+      line: "Ada; Ben.",
+      exhibitions: [
+        Exhibition { title: "Salon", span, lender: "Ada" },
+        Exhibition { title: "Winter Show", span },
+      ],
+    },
+    Work { title: "Pears", line: "[Roux" },
+  ]
+}
+
+expect read("").is_empty()
+
+fn mistake_in(contents: [u8]) -> (Int, Problem)? {
+  _ = read(contents) catch e { return (e.line_number, e.problem) }
+  none
+}
+
+test "a mistake is reported with its line" {
+  expect mistake_in(['\n', 0xff]) == (2, :not_utf8)
+  expect mistake_in(each("Pears", "title: Pears")) == (1, :unknown_key)
+  expect mistake_in("work:\nline: Ada") == (1, :no_title)
+  expect mistake_in(each("work: Pears", "work: Pears\nwork: Figs\nline: Ada")) == (1, :no_line)
+  expect mistake_in("line: Ada") == (1, :stray_line)
+  expect mistake_in("exhibition: 1902 | Salon") == (1, :no_work)
+
+  work = "work: Pears\nline: Ada\n"
+  expect mistake_in(work + "line: Ben") == (3, :stray_line)
+  expect mistake_in(work + "exhibition: 1902") == (3, :bad_exhibition)
+  expect mistake_in(work + "exhibition: 1902 | Salon | Ada | Ben") == (3, :bad_exhibition)
+  expect mistake_in(work + "exhibition: spring | Salon") == (3, :bad_dates)
+  expect mistake_in(work + "exhibition: 1902 | | Ada") == (3, :no_title)
+}
