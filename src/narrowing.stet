@@ -47,6 +47,12 @@ fn spread(written: [Range], orders: [Order], side: Side) -> List<Limit?> {
 
   claim result.size == written.size
   claim every event, limit in result { is_sourced(limit, event, written, side) }
+  claim every event, limit in result {
+    if limit is some(found) and found.source != event {
+      is_ordered(event, orders) and is_ordered(found.source, orders)
+    }
+  }
+
   claim every days: [Int] {
     if is_possible(days, written, orders) {
       every event, limit in result { is_met(limit, days[event], side) }
@@ -89,6 +95,10 @@ spec fn is_sourced(found: Limit?, event: Int, written: [Range], side: Side) -> B
     and if own is some(day) { limit.source == event or side.is_tighter(limit.day, day) }
 }
 
+spec fn is_ordered(event: Int, orders: [Order]) -> Bool {
+  any order in orders { order.first == event or order.second == event }
+}
+
 spec fn is_met(found: Limit?, day: Int, side: Side) -> Bool {
   if found is some(limit) {
     if side == :earliest { limit.day <= day } else { day <= limit.day }
@@ -102,37 +112,90 @@ pub data Finding {
   // The events whose written dates moved each end. An end that hasn't moved has none.
   earliest_evidence: Size? = none,
   latest_evidence: Size? = none,
+
+  // No day fits all that the records say about this event.
+  is_disputed: Bool = false,
 }
 
-pub fn narrow(written: [Range], orders: [Order]) -> List<Finding> {
+// By `rules`, the event `first` can't be later than `second`. But their written dates say it was.
+pub data Contradiction { first: Size, second: Size, rules: List<Rule> }
+
+pub data Narrowing { findings: List<Finding>, contradictions: List<Contradiction> }
+
+// There's no telling which record in a contradiction is wrong. So this finds the disputed events
+// first, and then narrows the others as if those weren't there.
+pub fn narrow(written: [Range], orders: [Order]) -> Narrowing {
   require every order in orders { order.first < written.size and order.second < written.size }
 
-  claim result.size == written.size
+  claim result.findings.size == written.size
 
   // **Every narrowed date stays inside its original range.**
-  claim every event, finding in result { finding.range.is_inside(written[event]) }
+  claim every event, finding in result.findings { finding.range.is_inside(written[event]) }
 
   // **Every narrowed date names its evidence,** which is another event with that very limit.
-  claim every event, finding in result { names_evidence(finding, event, written) }
+  claim every event, finding in result.findings { names_evidence(finding, event, written) }
 
-  // **No day that the records allow is ruled out.**
+  // **A disputed date is left as it's written, and narrows nothing.**
+  claim every event, finding in result.findings {
+    (if finding.is_disputed { finding.range == written[event] })
+      and (if finding.earliest_evidence is some(source) { not result.findings[source].is_disputed })
+      and (if finding.latest_evidence is some(source) { not result.findings[source].is_disputed })
+  }
+
+  // **No day that the records allow is ruled out,** and records that can all be true aren't
+  // disputed.
   claim every days: [Int] {
     if is_possible(days, written, orders) {
-      every event, finding in result { finding.range.allows(days[event]) }
+      result.contradictions.is_empty() and every event, finding in result.findings {
+        finding.range.allows(days[event]) and not finding.is_disputed
+      }
     }
   }
 
-  earliest = spread(written, orders, :earliest)
-  latest = spread(written, orders, :latest)
-  List.filled_by(written.size, event => finding_from(event, earliest[event], latest[event]))
+  all_earliest = spread(written, orders, :earliest)
+  all_latest = spread(written, orders, :latest)
+  disputed = List.filled_by(written.size, event => {
+    ranges.is_crossed(all_earliest[event]?.day, all_latest[event]?.day)
+  })
+
+  trusted = orders.filter(order => not disputed[order.first] and not disputed[order.second])
+  earliest = spread(written, trusted, :earliest)
+  latest = spread(written, trusted, :latest)
+  findings = List.filled_by(written.size, event => Finding {
+    range: Range { earliest: earliest[event]?.day, latest: latest[event]?.day },
+    earliest_evidence: evidence_in(earliest[event], event),
+    latest_evidence: evidence_in(latest[event], event),
+    is_disputed: disputed[event],
+  })
+
+  Narrowing { findings, contradictions: contradictions_in(written, all_earliest, all_latest) }
 }
 
-fn finding_from(event: Size, earliest: Limit?, latest: Limit?) -> Finding {
-  Finding {
-    range: Range { earliest: earliest?.day, latest: latest?.day },
-    earliest_evidence: evidence_in(earliest, event),
-    latest_evidence: evidence_in(latest, event),
+// Pairs each written date with the one that contradicts it most on either side.
+fn contradictions_in(
+  written: [Range],
+  earliest: [Limit?],
+  latest: [Limit?],
+) -> List<Contradiction> {
+  var found = List<Contradiction>()
+  for event, range in written {
+    if earliest[event] is some(limit) and ranges.is_crossed(limit.day, range.latest) {
+      found.push(Contradiction { first: limit.source, second: event, rules: limit.rules })
+    }
+
+    // If that source's own worst contradiction is this event, the pair is listed under the source.
+    if latest[event] is some(limit)
+        and ranges.is_crossed(range.earliest, limit.day)
+        and earliest[limit.source]?.source != event {
+      found.push(Contradiction {
+        first: event,
+        second: limit.source,
+        rules: limit.rules.reversed(),
+      })
+    }
   }
+
+  found
 }
 
 fn evidence_in(limit: Limit?, event: Size) -> Size? {
