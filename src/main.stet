@@ -1,3 +1,4 @@
+// provenance timeline CATALOGUE
 // provenance compare CATALOGUE
 import cli
 import io
@@ -5,10 +6,14 @@ import printf
 import system
 import ./catalogue { Work }
 import ./comparison
+import ./reader
+import ./report
+import ./timeline
 
 // Reads the lines that record who has had each artwork.
 type Command =
-  | compare(catalogue: cli.FileOrDash)  // show where the old Python reader and this one differ
+  | timeline(catalogue: cli.FileOrDash)  // print each work's timeline, with its dates narrowed
+  | compare(catalogue: cli.FileOrDash)   // show where the old Python reader and this one differ
 
 Command is cli.Cli
 
@@ -41,16 +46,38 @@ fn print_work(work: Work, lines: [Text], is_first: Bool) {
   }
 }
 
-fn run(command: Command) -> Outcome {
-  :compare(file) = command
+data Section { lines: List<Text>, needs_look: Bool }
+
+fn timeline_section(work: Work) -> Section {
+  entries = reader.read_line(work.line) catch e {
+    return Section { lines: ["UNREADABLE: {e.explain()}"], needs_look: true }
+  }
+
+  built = timeline.build(entries)
+  Section { lines: report.lines(built), needs_look: not built.contradictions.is_empty() }
+}
+
+fn comparison_section(work: Work) -> Section {
+  compared = comparison.compare(work.line)
+  Section { lines: compared.lines, needs_look: not compared.is_same }
+}
+
+fn print_works(file: cli.FileOrDash, section_for: fn(Work) -> Section) -> Outcome {
   var outcome = Outcome.all_clear
   for index, work in read_works(file) {
-    compared = comparison.compare(work.line)
-    print_work(work, compared.lines, is_first: index == 0)
-    if not compared.is_same { outcome = :needs_look }
+    section = section_for(work)
+    print_work(work, section.lines, is_first: index == 0)
+    if section.needs_look { outcome = :needs_look }
   }
 
   outcome
+}
+
+fn run(command: Command) -> Outcome {
+  match command {
+    :timeline(file) => print_works(file, timeline_section)
+    :compare(file) => print_works(file, work => comparison_section(work))
+  }
 }
 
 fn main() -> u8 {

@@ -17,6 +17,18 @@ test "compare exits with 0 only if every line is read the same" with scenarios {
   })
 }
 
+test "timeline exits with 1 for a contradiction or a bad line, but not for a gap" with scenarios {
+  with_tool(() => {
+    expect run_command("timeline -", input: "work: Figs\nline: Ada. Ben.").exit_code == 0
+    expect run_command("timeline -", input: "work: Figs\nline: Ada, 1920 to 1910").exit_code == 1
+
+    mixed = run_command("timeline -", input: "work: Figs\nline: Ada;\nwork: Pears\nline: Ben")
+    expect mixed.exit_code == 1
+    expect mixed.stdout.starts_with("Figs\n  UNREADABLE: a name or a place is missing\n\nPears\n")
+    expect mixed.stdout.contains("1. Owner: Ben")
+  })
+}
+
 test "a catalogue that can't be read prints nothing, and exits with 2" with scenarios {
   with_tool(() => {
     expect run_command("compare x")

@@ -1,0 +1,99 @@
+// Words a timeline for a person to read.
+import ./dates { Date }
+import ./entries { Role }
+import ./events
+import ./narrowing { Contradiction, Finding }
+import ./ranges
+import ./timeline { Stay, Timeline }
+
+data Wording { label: Str, got: Str, gave: Str }
+
+table wording(role: Role) -> Wording {
+  :owner  => Wording { label: "Owner", got: "acquired it", gave: "parted with it" }
+  :dealer => Wording { label: "Dealer, not owner", got: "took it in", gave: "passed it on" }
+}
+
+pub fn lines(timeline: Timeline) -> List<Text> {
+  var lines = List<Text>()
+  for index, stay in timeline.stays {
+    lines.append(arrival_lines(stay))
+    lines.append(stay_lines(timeline, index))
+  }
+
+  lines.push("Nothing is recorded after this.")
+  for contradiction in timeline.contradictions {
+    lines.append(contradiction_lines(timeline, contradiction))
+  }
+
+  lines
+}
+
+fn arrival_lines(stay: Stay) -> List<Text> {
+  match stay.arrival {
+    :first => ["Nothing is recorded before this."]
+    :direct => ["| direct transfer"]
+    :disputed => [
+      "? The line has a semicolon here, but the date is disputed, so there may be a gap.",
+    ]
+    :gap => [": GAP. Nothing records how it reached {stay.entry.name}."]
+  }
+}
+
+fn stay_lines(timeline: Timeline, index: Size) -> List<Text> {
+  stay = timeline.stays[index]
+  entry = stay.entry
+  place = if entry.place.is_empty() { "" } else { ", {entry.place}" }
+  heading: List<Text> = ["{index + 1}. {wording(entry.role).label}: {entry.name}{place}"]
+  heading
+    + date_lines(timeline, "from ", entry.span.start, stay.start)
+    + date_lines(timeline, "until", entry.span.end, stay.end)
+}
+
+// Gives a date as it's now known, how it was written, and the evidence for each end that moved.
+fn date_lines(timeline: Timeline, label: Str, written: Date?, finding: Finding) -> List<Text> {
+  range = finding.range
+  known = range.describe()
+  note = match written {
+    none => if range == ranges.Range {} { "" } else { " (no date is written)" }
+    some(date) => if date.describe() == known { "" } else { " (written: {date.describe()})" }
+  }
+
+  dispute = if finding.is_disputed { " DISPUTED" } else { "" }
+  var lines: List<Text> = ["   {label}  {known}{note}{dispute}"]
+  if finding.earliest_evidence is some(event) and range.earliest is some(day) {
+    lines.push("            not before {ranges.as_start(day)}, since {fact(timeline, event)}")
+  }
+
+  if finding.latest_evidence is some(event) and range.latest is some(day) {
+    lines.push("            not after {ranges.as_end(day)}, since {fact(timeline, event)}")
+  }
+
+  lines
+}
+
+fn contradiction_lines(timeline: Timeline, contradiction: Contradiction) -> List<Text> {
+  var lines: List<Text> = [
+    "CONTRADICTION: {fact(timeline, contradiction.first)},",
+    "   but {fact(timeline, contradiction.second)}.",
+    "   The first can't be later than the second, because:",
+  ]
+
+  for rule in contradiction.rules { lines.push("   - {rule.reason}") }
+  lines
+}
+
+// States the record behind an event, with its date as it's written.
+fn fact(timeline: Timeline, event: Size) -> Text {
+  index = events.span_of(event)
+  entry = timeline.stays[index].entry
+  words = wording(entry.role)
+  verb = if events.is_start(event) { words.got } else { words.gave }
+  "{entry.name} {verb} {when(entry.span, event)} (entry {index + 1})"
+}
+
+fn when(span: dates.Span, event: Size) -> Text {
+  written = if events.is_start(event) { span.start } else { span.end }
+  date = written else panic("only a written date is evidence")
+  if date.qualifier != :exact { return date.describe() }
+  if date.day is none { "in {date.describe()}" } else { "on {date.describe()}" }
+}

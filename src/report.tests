@@ -1,0 +1,71 @@
+import ./reader
+
+fn printed(line: Str) -> Text { lines(timeline.build(reader.read_line(line))).join("\n") }
+
+test "each narrowed date is shown with how it was written, and its evidence" {
+  expect printed("Ada, Ghent, 1900 to around 1920; [Roux, after 1922]. Ben.") == """
+    Nothing is recorded before this.
+    1. Owner: Ada, Ghent
+       from   1900
+       until  between 1923 and 1925 (written: around 1920)
+                not before 1923, since Roux took it in after 1922 (entry 2)
+    | direct transfer
+    2. Dealer, not owner: Roux
+       from   between 1923 and 1925 (written: after 1922)
+                not after 1925, since Ada parted with it around 1920 (entry 1)
+       until  between 1923 and 1925 (no date is written)
+                not before 1923, since Roux took it in after 1922 (entry 2)
+                not after 1925, since Ada parted with it around 1920 (entry 1)
+    : GAP. Nothing records how it reached Ben.
+    3. Owner: Ben
+       from   1923 or later (no date is written)
+                not before 1923, since Roux took it in after 1922 (entry 2)
+       until  1923 or later (no date is written)
+                not before 1923, since Roux took it in after 1922 (entry 2)
+    Nothing is recorded after this.
+    """
+}
+
+test "a contradiction is explained" {
+  expect printed("Ada, until 1920; Ben, 2 May 1925.") == """
+    Nothing is recorded before this.
+    1. Owner: Ada
+       from   unknown
+       until  1920 DISPUTED
+    ? The line has a semicolon here, but the date is disputed, so there may be a gap.
+    2. Owner: Ben
+       from   2 May 1925 DISPUTED
+       until  unknown
+    Nothing is recorded after this.
+    CONTRADICTION: Ben acquired it on 2 May 1925 (entry 2),
+       but Ada parted with it in 1920 (entry 1).
+       The first can't be later than the second, because:
+       - a direct transfer leaves no time in between
+    """
+}
+
+data Draft { is_dealer: Bool, is_direct: Bool, span: dates.Span }
+
+test "from line to page, each gap and each dealer is shown as one" (
+  first: Draft,
+  rest: List<Draft>,
+) {
+  drafts = [first] + rest
+  var line = ""
+  for index, draft in drafts {
+    entry = if draft.span == dates.Span {} { "Ada" } else { "Ada, {draft.span.describe()}" }
+    if index > 0 {
+      line.add(if draft.is_direct { "; " } else { ". " })
+    }
+
+    line.add(if draft.is_dealer { "[{entry}]" } else { entry })
+  }
+
+  page = printed(line)
+  for index, draft in drafts {
+    label = if draft.is_dealer { "Dealer, not owner" } else { "Owner" }
+    (before, some(_)) = page.cut_text("\n{index + 1}. {label}: Ada\n") else panic("no heading")
+    mark = before.lines().last()?.get(0)
+    if index > 0 { expect (mark == ':') == not draft.is_direct }
+  }
+}
