@@ -1,6 +1,7 @@
 // Turns a work's records into events for narrowing.stet, and says what order they came in.
 //
-// Each span of time has two events, its start and its end. An entry's span has the entry's number.
+// Each span of time has two events, its start and its end. The entries' spans are numbered first,
+// and then the exhibitions'.
 import ./dates { Span }
 import ./entries { Entry }
 import ./narrowing { Order, Rule }

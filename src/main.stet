@@ -53,7 +53,7 @@ fn timeline_section(work: Work) -> Section {
     return Section { lines: ["UNREADABLE: {e.explain()}"], needs_look: true }
   }
 
-  built = timeline.build(entries)
+  built = timeline.build(entries, work.exhibitions)
   Section { lines: report.lines(built), needs_look: not built.contradictions.is_empty() }
 }
 

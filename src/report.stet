@@ -4,7 +4,7 @@ import ./entries { Role }
 import ./events
 import ./narrowing { Contradiction, Finding }
 import ./ranges
-import ./timeline { Stay, Timeline }
+import ./timeline { Showing, Stay, Timeline }
 
 data Wording { label: Str, got: Str, gave: Str }
 
@@ -21,6 +21,7 @@ pub fn lines(timeline: Timeline) -> List<Text> {
   }
 
   lines.push("Nothing is recorded after this.")
+  for index, showing in timeline.showings { lines.append(showing_lines(showing, index)) }
   for contradiction in timeline.contradictions {
     lines.append(contradiction_lines(timeline, contradiction))
   }
@@ -71,6 +72,19 @@ fn date_lines(timeline: Timeline, label: Str, written: Date?, finding: Finding) 
   lines
 }
 
+fn showing_lines(showing: Showing, index: Size) -> List<Text> {
+  exhibition = showing.exhibition
+  loan = if exhibition.lender is some(name) { "Lent by {name}" } else { "No lender is named" }
+  use = match showing.lender {
+    :entry(holder) => " (entry {holder + 1})."
+    :unnamed => ", so it narrows nothing."
+    :not_in_line => ", who isn't in the line, so it narrows nothing."
+    :several(_) => ", who has more than one entry, so it narrows nothing."
+  }
+
+  ["Exhibition {index + 1}: {exhibition.title}, {exhibition.span.describe()}", "   {loan}{use}"]
+}
+
 fn contradiction_lines(timeline: Timeline, contradiction: Contradiction) -> List<Text> {
   var lines: List<Text> = [
     "CONTRADICTION: {fact(timeline, contradiction.first)},",
@@ -85,10 +99,26 @@ fn contradiction_lines(timeline: Timeline, contradiction: Contradiction) -> List
 // States the record behind an event, with its date as it's written.
 fn fact(timeline: Timeline, event: Size) -> Text {
   index = events.span_of(event)
+  if index >= timeline.stays.size { return exhibition_fact(timeline, event) }
   entry = timeline.stays[index].entry
   words = wording(entry.role)
   verb = if events.is_start(event) { words.got } else { words.gave }
   "{entry.name} {verb} {when(entry.span, event)} (entry {index + 1})"
+}
+
+fn exhibition_fact(timeline: Timeline, event: Size) -> Text {
+  index = events.span_of(event) - timeline.stays.size
+  exhibition = timeline.showings[index].exhibition
+  loan = if exhibition.lender is some(name) { "{name} lent it to" } else { "it was shown at" }
+  verb = if exhibition.span.end is none {
+    ""
+  } else if events.is_start(event) {
+    ", which opened"
+  } else {
+    ", which closed"
+  }
+
+  "{loan} {exhibition.title}{verb} {when(exhibition.span, event)} (exhibition {index + 1})"
 }
 
 fn when(span: dates.Span, event: Size) -> Text {

@@ -1,6 +1,11 @@
+import ./catalogue
 import ./reader
 
-fn printed(line: Str) -> Text { lines(timeline.build(reader.read_line(line))).join("\n") }
+fn printed(line: Str, exhibitions: [Str] = []) -> Text {
+  rows = exhibitions.map(row => "\nexhibition: {row}").join("")
+  work = catalogue.read("work: Pears\nline: {line}{rows}").remove(0)
+  lines(timeline.build(reader.read_line(work.line), work.exhibitions)).join("\n")
+}
 
 test "each narrowed date is shown with how it was written, and its evidence" {
   expect printed("Ada, Ghent, 1900 to around 1920; [Roux, after 1922]. Ben.") == """
@@ -42,6 +47,42 @@ test "a contradiction is explained" {
        The first can't be later than the second, because:
        - a direct transfer leaves no time in between
     """
+}
+
+test "an exhibition is named as evidence" {
+  page = printed("Ada; Ben.", ["1902 | Salon | Ada", "May 1910 to June 1910 | Expo | Ben"])
+  expect page.contains("not before 1902, since Ada lent it to Salon in 1902 (exhibition 1)")
+  expect page.contains(
+    "not after May 1910, since Ben lent it to Expo, which opened in May 1910 (exhibition 2)"
+  )
+
+  expect page.contains(
+    "not before June 1910, since Ben lent it to Expo, which closed in June 1910 (exhibition 2)"
+  )
+
+  expect page.ends_with("Exhibition 2: Expo, May 1910 to June 1910\n   Lent by Ben (entry 2).")
+}
+
+test "an exhibition that isn't evidence says why" {
+  page = printed("Ada. Ada.", ["1902 | Salon", "1903 | Expo | Ada", "1904 | Fair | Cy"])
+  expect page.ends_with("""
+    Exhibition 1: Salon, 1902
+       No lender is named, so it narrows nothing.
+    Exhibition 2: Expo, 1903
+       Lent by Ada, who has more than one entry, so it narrows nothing.
+    Exhibition 3: Fair, 1904
+       Lent by Cy, who isn't in the line, so it narrows nothing.
+    """)
+}
+
+test "an exhibition can contradict the line, or itself" {
+  expect printed("Ada, until 1900.", ["1902 | Salon | Ada"]).contains("""
+    CONTRADICTION: Ada lent it to Salon in 1902 (exhibition 1),
+       but Ada parted with it in 1900 (entry 1).
+    """)
+
+  expect printed("Ada.", ["1903 to 1902 | Salon"])
+    .contains("CONTRADICTION: it was shown at Salon, which opened in 1903 (exhibition 1),")
 }
 
 data Draft { is_dealer: Bool, is_direct: Bool, span: dates.Span }

@@ -1,7 +1,9 @@
 // Puts together all that a work's records say.
+import ./catalogue { Exhibition }
 import ./dates
 import ./entries { Entry }
 import ./events
+import ./loans { Lender }
 import ./narrowing { Contradiction, Finding }
 
 // How the work came to an entry. It's `disputed` if the line has a semicolon, but the day of the
@@ -11,9 +13,15 @@ pub type Arrival = first | direct | disputed | gap
 // An entry, and what's known of its dates.
 pub data Stay { entry: Entry, arrival: Arrival, start: Finding, end: Finding }
 
-pub data Timeline { stays: List<Stay>, contradictions: List<Contradiction> }
+pub data Showing { exhibition: Exhibition, lender: Lender }
 
-pub fn build(entries: [Entry]) -> Timeline {
+pub data Timeline {
+  stays: List<Stay>,
+  showings: List<Showing>,
+  contradictions: List<Contradiction>,
+}
+
+pub fn build(entries: [Entry], exhibitions: [Exhibition]) -> Timeline {
   // **No dealer becomes an owner,** since every entry is kept as it was read.
   claim result.stays.size == entries.size
   claim every index, stay in result.stays { stay.entry == entries[index] }
@@ -33,15 +41,22 @@ pub fn build(entries: [Entry]) -> Timeline {
       and stay.end.range.is_inside(dates.range_of(stay.entry.span.end))
   }
 
-  written = events.written_ranges(entries.map(entry => entry.span))
-  narrowed = narrowing.narrow(written, events.line_orders(entries))
+  spans = entries.map(entry => entry.span) + exhibitions.map(exhibition => exhibition.span)
+  lenders = loans.find_lenders(entries, exhibitions)
+  orders = events.line_orders(entries) + loans.orders(lenders, first_span: entries.size)
+  narrowed = narrowing.narrow(events.written_ranges(spans), orders)
   stays = List.filled_by(entries.size, index => {
     start = narrowed.findings[events.start_of(index)]
     end = narrowed.findings[events.end_of(index)]
     Stay { entry: entries[index], arrival: arrival_of(index, entries[index], start), start, end }
   })
 
-  Timeline { stays, contradictions: narrowed.contradictions }
+  showings = List.filled_by(exhibitions.size, index => Showing {
+    exhibition: exhibitions[index],
+    lender: lenders[index],
+  })
+
+  Timeline { stays, showings, contradictions: narrowed.contradictions }
 }
 
 fn arrival_of(index: Size, entry: Entry, start: Finding) -> Arrival {

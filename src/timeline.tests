@@ -1,6 +1,15 @@
+import ./dates { Date, Qualifier, Span }
+import ./entries { Link, Role }
+import ./ranges
 import ./reader
 
-fn timeline_of(line: Str) -> Timeline { build(reader.read_line(line)) }
+fn timeline_of(line: Str, exhibitions: [Exhibition] = []) -> Timeline {
+  build(reader.read_line(line), exhibitions)
+}
+
+fn loan(when: Str, lender: Str) -> Exhibition {
+  Exhibition { title: "Salon", span: dates.read_span(when) else panic("bad dates"), lender }
+}
 
 // Gives each entry's start and end.
 fn dates_in(timeline: Timeline) -> List<Text> {
@@ -45,4 +54,92 @@ test "a semicolon with years between its dates isn't shown as direct" {
 test "a contradiction doesn't stop the rest of the line from being narrowed" {
   expect dates_in(timeline_of("Ada, 1930 to 1900. Ben, 1940; Cy, 1950 to 1960."))
     == ["1930 / 1900", "1940 / 1950", "1950 / 1960"]
+}
+
+test "a lender had the work from the opening to the closing" {
+  timeline = timeline_of("Ada, around 1900 to around 1904.", [loan("1898 to 1902", "Ada")])
+  expect dates_in(timeline) == ["between 1895 and 1898 / between 1902 and 1909"]
+}
+
+test "a dealer who lends the work is still a dealer" {
+  timeline = timeline_of("[Roux & Co., Paris].", [loan("1902", each("roux  & co", "[Roux & Co.]"))])
+  expect timeline.stays[0].entry.role == :dealer
+  expect dates_in(timeline) == ["1902 or earlier / 1902 or later"]
+}
+
+test "a lender who can't be tied to one entry narrows nothing" {
+  timeline = timeline_of("Ada Vane; Ben; Ada Vane.", [loan("1902", each("Ada Vane", "Ada", "Cy"))])
+  expect dates_in(timeline).all(text => text == "unknown / unknown")
+}
+
+// The tests below invent what really happened to a work, and then blur it into records.
+type Years = Int where 0 <= it <= 4
+data Blur { qualifier: Qualifier, distance: Years }
+
+// One holder has the work for `kept` years. If there's a gap, it was lost for `lost` years first.
+data Holder {
+  role: Role,
+  link: Link,
+  lost: Years,
+  kept: Years,
+  start: Blur?,
+  end: Blur?,
+  loan: Blur?,
+}
+
+type Holders = List<Holder> where it.size <= 12
+
+// Returns a date that's true of something that happened in this year.
+fn blurred(year: Int, blur: Blur?) -> Date? {
+  Blur { qualifier, distance } = try blur
+  offset = match qualifier {
+    :exact => 0
+    :before => distance + 1
+    :after => -distance - 1
+    :around => 2 * distance - 4
+  }
+
+  Date { qualifier, year: year + offset }
+}
+
+// Returns the timeline for a true history, and the years when each entry really began and ended.
+fn invent(holders: [Holder]) -> (Timeline, List<(Int, Int)>) {
+  var years = List<(Int, Int)>(), now = 1900
+  for holder in holders {
+    if holder.link == :gap { now += holder.lost }
+    years.push((now, now + holder.kept))
+    now += holder.kept
+  }
+
+  var written = List<Entry>(), exhibitions = List<Exhibition>()
+  for index, holder in holders {
+    // An owner still owns the work while it's with dealers.
+    for later in index + 1..holders.size {
+      if holder.role == :dealer or holders[later].role == :owner or holders[later].link == :gap {
+        break
+      }
+
+      years[index].1 = years[later].1
+    }
+
+    (start, end) = years[index]
+    span = Span { start: blurred(start, holder.start), end: blurred(end, holder.end) }
+    written.push(Entry { name: "{index}", role: holder.role, link: holder.link, span })
+    if blurred((start + end) / 2, holder.loan) is some(date) {
+      exhibitions.push(Exhibition { title: "Salon", span: Span { start: date }, lender: "{index}" })
+    }
+  }
+
+  (build(written, exhibitions), years)
+}
+
+fn day_in(year: Int) -> ranges.Range { Date { year, month: 6, day: 15 }.range() }
+
+test "true records never contradict each other, or rule out the truth" (holders: Holders) {
+  (timeline, years) = invent(holders)
+  expect timeline.contradictions.is_empty()
+  for index, stay in timeline.stays {
+    expect day_in(years[index].0).is_inside(stay.start.range)
+    expect day_in(years[index].1).is_inside(stay.end.range)
+  }
 }
