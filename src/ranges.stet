@@ -42,6 +42,19 @@ pub fn Range.describe(self) -> Text {
   }
 }
 
+// Says how long something lasted, as in "1915 to 1925".
+pub fn Range.describe_stretch(self) -> Text {
+  match (@earliest, @latest) {
+    (none, none) => "any time"
+    (some(first), none) => "{as_start(first)} onwards"
+    (none, some(last)) => "up to {as_end(last)}"
+    (some(first), some(last)) => {
+      (start, end) = name_ends(first, last)
+      if start == end { start } else { "{start} to {end}" }
+    }
+  }
+}
+
 pub fn as_start(day: Day) -> Text { name_day(day, unit_starting(day)) }
 
 pub fn as_end(day: Day) -> Text { name_day(day, unit_ending(day)) }

@@ -1,4 +1,5 @@
 // Words a timeline for a person to read.
+import ./coverage { Period }
 import ./dates { Date }
 import ./entries { Role }
 import ./events
@@ -15,9 +16,13 @@ table wording(role: Role) -> Wording {
 
 pub fn lines(timeline: Timeline) -> List<Text> {
   var lines = List<Text>()
+  gaps = Map.of(coverage.gaps_of(timeline.stays), gap => (gap.next, gap.period))
+  owners = coverage.previous_owners(timeline.stays)
   for index, stay in timeline.stays {
-    lines.append(arrival_lines(stay))
+    lines.push(arrival_line(stay))
+    if gaps.get(index) is some(period) { lines.append(gap_lines(period)) }
     lines.append(stay_lines(timeline, index))
+    if stay.entry.role == :dealer { lines.push(ownership_line(timeline, owners[index])) }
   }
 
   lines.push("Nothing is recorded after this.")
@@ -29,15 +34,30 @@ pub fn lines(timeline: Timeline) -> List<Text> {
   lines
 }
 
-fn arrival_lines(stay: Stay) -> List<Text> {
+fn arrival_line(stay: Stay) -> Text {
   match stay.arrival {
-    :first => ["Nothing is recorded before this."]
-    :direct => ["| direct transfer"]
-    :disputed => [
-      "? The line has a semicolon here, but the date is disputed, so there may be a gap.",
-    ]
-    :gap => [": GAP. Nothing records how it reached {stay.entry.name}."]
+    :first => "Nothing is recorded before this."
+    :direct => "| direct transfer"
+    :disputed => "? The line has a semicolon here, but the date is disputed, so there may be a gap."
+    :gap => ": GAP. Nothing records how it reached {stay.entry.name}."
   }
+}
+
+fn gap_lines(known: Period?) -> List<Text> {
+  period = known else return [":   Its length is unknown, since a date beside it is disputed."]
+  var lines = List<Text>()
+  if period.certain is some(days) {
+    lines.push(":   certainly undocumented: {days.describe_stretch()}")
+  }
+
+  lines.push(":   possibly undocumented: {period.possible.describe_stretch()}")
+  lines
+}
+
+// Says who owned the work while a dealer held it.
+fn ownership_line(timeline: Timeline, owner: Size?) -> Text {
+  index = owner else return "   The line doesn't say who owned it then."
+  "   By the line, {timeline.stays[index].entry.name} (entry {index + 1}) still owned it."
 }
 
 fn stay_lines(timeline: Timeline, index: Size) -> List<Text> {

@@ -21,7 +21,9 @@ test "each narrowed date is shown with how it was written, and its evidence" {
        until  between 1923 and 1925 (no date is written)
                 not before 1923, since Roux took it in after 1922 (entry 2)
                 not after 1925, since Ada parted with it around 1920 (entry 1)
+       By the line, Ada (entry 1) still owned it.
     : GAP. Nothing records how it reached Ben.
+    :   possibly undocumented: 1923 onwards
     3. Owner: Ben
        from   1923 or later (no date is written)
                 not before 1923, since Roux took it in after 1922 (entry 2)
@@ -29,6 +31,18 @@ test "each narrowed date is shown with how it was written, and its evidence" {
                 not before 1923, since Roux took it in after 1922 (entry 2)
     Nothing is recorded after this.
     """
+}
+
+test "undocumented periods are explained" {
+  page = printed("Ada, until 1930. [Roux, around 1950]. Ben, 1970 to 1960.")
+  expect page.contains(
+    ":   certainly undocumented: 1931 to 1944\n:   possibly undocumented: 1930 to 1955"
+  )
+  expect page.contains("""
+       The line doesn't say who owned it then.
+    : GAP. Nothing records how it reached Ben.
+    :   Its length is unknown, since a date beside it is disputed.
+    """)
 }
 
 test "a contradiction is explained" {
