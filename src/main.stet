@@ -53,8 +53,8 @@ fn timeline_section(work: Work) -> Section {
     return Section { lines: ["UNREADABLE: {e.explain()}"], needs_look: true }
   }
 
-  built = timeline.build(entries, work.exhibitions)
-  Section { lines: report.lines(built), needs_look: not built.contradictions.is_empty() }
+  written = report.of(timeline.build(entries, work.exhibitions))
+  Section { lines: written.lines, needs_look: written.has_contradiction }
 }
 
 fn comparison_section(work: Work) -> Section {

@@ -5,6 +5,7 @@ import ./entries { Role }
 import ./events
 import ./narrowing { Contradiction, Finding }
 import ./ranges
+import ./sightings { Sighting }
 import ./timeline { Showing, Stay, Timeline }
 
 data Wording { label: Str, got: Str, gave: Str }
@@ -14,7 +15,25 @@ table wording(role: Role) -> Wording {
   :dealer => Wording { label: "Dealer, not owner", got: "took it in", gave: "passed it on" }
 }
 
-pub fn lines(timeline: Timeline) -> List<Text> {
+pub data Report { lines: List<Text>, has_contradiction: Bool }
+
+pub fn of(timeline: Timeline) -> Report {
+  var lines = history_lines(timeline), has_contradiction = not timeline.contradictions.is_empty()
+  for index, found in sightings.sightings_of(timeline) {
+    lines.append(showing_lines(timeline.showings[index], index))
+    sighting = found else continue
+    lines.push("   {explain_sighting(sighting)}")
+    if sighting.is_contradiction() { has_contradiction = true }
+  }
+
+  for contradiction in timeline.contradictions {
+    lines.append(contradiction_lines(timeline, contradiction))
+  }
+
+  Report { lines, has_contradiction }
+}
+
+fn history_lines(timeline: Timeline) -> List<Text> {
   var lines = List<Text>()
   gaps = Map.of(coverage.gaps_of(timeline.stays), gap => (gap.next, gap.period))
   owners = coverage.previous_owners(timeline.stays)
@@ -26,11 +45,6 @@ pub fn lines(timeline: Timeline) -> List<Text> {
   }
 
   lines.push("Nothing is recorded after this.")
-  for index, showing in timeline.showings { lines.append(showing_lines(showing, index)) }
-  for contradiction in timeline.contradictions {
-    lines.append(contradiction_lines(timeline, contradiction))
-  }
-
   lines
 }
 
@@ -103,6 +117,22 @@ fn showing_lines(showing: Showing, index: Size) -> List<Text> {
   }
 
   ["Exhibition {index + 1}: {exhibition.title}, {exhibition.span.describe()}", "   {loan}{use}"]
+}
+
+fn explain_sighting(sighting: Sighting) -> Text {
+  match sighting {
+    :in_gap(next) => "It falls in the gap before entry {next + 1}, and doesn't close it."
+    :lender_left_out(first, last) => {
+      entries = if first == last {
+        "entry {first + 1}"
+      } else {
+        "entries {first + 1} to {last + 1}"
+      }
+
+      "CONTRADICTION: the line accounts for that time without this lender ({entries})."
+    }
+    :outside_lender_entries => "CONTRADICTION: none of this lender's entries covers that time."
+  }
 }
 
 fn contradiction_lines(timeline: Timeline, contradiction: Contradiction) -> List<Text> {

@@ -4,7 +4,10 @@ import ./reader
 fn printed(line: Str, exhibitions: [Str] = []) -> Text {
   rows = exhibitions.map(row => "\nexhibition: {row}").join("")
   work = catalogue.read("work: Pears\nline: {line}{rows}").remove(0)
-  lines(timeline.build(reader.read_line(work.line), work.exhibitions)).join("\n")
+  report = of(timeline.build(reader.read_line(work.line), work.exhibitions))
+  page = report.lines.join("\n")
+  expect report.has_contradiction == page.contains("CONTRADICTION")
+  page
 }
 
 test "each narrowed date is shown with how it was written, and its evidence" {
@@ -97,6 +100,18 @@ test "an exhibition can contradict the line, or itself" {
 
   expect printed("Ada.", ["1903 to 1902 | Salon"])
     .contains("CONTRADICTION: it was shown at Salon, which opened in 1903 (exhibition 1),")
+}
+
+test "an exhibition with no entry of its own is set against the line" {
+  line = "Ada, 1900; Ben, until 1930. Ada, 1950 to 1960."
+  expect printed(line, ["1940 | Salon | Cy"])
+    .ends_with("It falls in the gap before entry 3, and doesn't close it.")
+  expect printed(line, ["1915 | Salon | Cy"]).ends_with(
+    "CONTRADICTION: the line accounts for that time without this lender (entries 1 to 2)."
+  )
+  expect printed(line, ["1955 | Salon | Cy"]).ends_with("without this lender (entry 3).")
+  expect printed(line, ["1940 | Salon | Ada"])
+    .ends_with("CONTRADICTION: none of this lender's entries covers that time.")
 }
 
 data Draft { is_dealer: Bool, is_direct: Bool, span: dates.Span }

@@ -13,7 +13,7 @@ pub type Arrival = first | direct | disputed | gap
 // An entry, and what's known of its dates.
 pub data Stay { entry: Entry, arrival: Arrival, start: Finding, end: Finding }
 
-pub data Showing { exhibition: Exhibition, lender: Lender }
+pub data Showing { exhibition: Exhibition, lender: Lender, opening: Finding, closing: Finding }
 
 pub data Timeline {
   stays: List<Stay>,
@@ -54,6 +54,8 @@ pub fn build(entries: [Entry], exhibitions: [Exhibition]) -> Timeline {
   showings = List.filled_by(exhibitions.size, index => Showing {
     exhibition: exhibitions[index],
     lender: lenders[index],
+    opening: narrowed.findings[events.start_of(entries.size + index)],
+    closing: narrowed.findings[events.end_of(entries.size + index)],
   })
 
   Timeline { stays, showings, contradictions: narrowed.contradictions }
