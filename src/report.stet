@@ -94,13 +94,22 @@ fn date_lines(timeline: Timeline, label: Str, written: Date?, finding: Finding) 
   }
 
   dispute = if finding.is_disputed { " DISPUTED" } else { "" }
-  var lines: List<Text> = ["   {label}  {known}{note}{dispute}"]
-  if finding.earliest_evidence is some(event) and range.earliest is some(day) {
-    lines.push("            not before {ranges.as_start(day)}, since {fact(timeline, event)}")
+  heading: List<Text> = ["   {label}  {known}{note}{dispute}"]
+  heading + evidence_for(timeline, finding).map(line => "            {line}")
+}
+
+fn evidence_for(timeline: Timeline, finding: Finding) -> List<Text> {
+  if finding.earliest_evidence is some(event) and finding.latest_evidence == event {
+    return ["since {fact(timeline, event)}"]
   }
 
-  if finding.latest_evidence is some(event) and range.latest is some(day) {
-    lines.push("            not after {ranges.as_end(day)}, since {fact(timeline, event)}")
+  var lines = List<Text>()
+  if finding.earliest_evidence is some(event) and finding.range.earliest is some(day) {
+    lines.push("not before {ranges.as_start(day)}, since {fact(timeline, event)}")
+  }
+
+  if finding.latest_evidence is some(event) and finding.range.latest is some(day) {
+    lines.push("not after {ranges.as_end(day)}, since {fact(timeline, event)}")
   }
 
   lines
@@ -116,7 +125,14 @@ fn showing_lines(showing: Showing, index: Size) -> List<Text> {
     :several(_) => ", who has more than one entry, so it narrows nothing."
   }
 
-  ["Exhibition {index + 1}: {exhibition.title}, {exhibition.span.describe()}", "   {loan}{use}"]
+  dispute = if showing.opening.is_disputed or showing.closing.is_disputed {
+    " DISPUTED"
+  } else {
+    ""
+  }
+
+  heading = "Exhibition {index + 1}: {exhibition.title}, {exhibition.span.describe()}{dispute}"
+  [heading, "   {loan}{use}"]
 }
 
 fn explain_sighting(sighting: Sighting) -> Text {
@@ -142,7 +158,9 @@ fn contradiction_lines(timeline: Timeline, contradiction: Contradiction) -> List
     "   The first can't be later than the second, because:",
   ]
 
-  for rule in contradiction.rules { lines.push("   - {rule.reason}") }
+  // That an exhibition opens before it closes goes without saying, unless it's the whole reason.
+  rules = contradiction.rules.filter(rule => rule != :exhibition or contradiction.rules.size == 1)
+  for rule in rules { lines.push("   - {rule.reason}") }
   lines
 }
 

@@ -36,6 +36,14 @@ test "each narrowed date is shown with how it was written, and its evidence" {
     """
 }
 
+test "evidence that sets both ends is named once" {
+  expect printed("Ada; Ben, 1920.").contains("""
+       until  1920 (no date is written)
+                since Ben acquired it in 1920 (entry 2)
+    | direct transfer
+    """)
+}
+
 test "undocumented periods are explained" {
   page = printed("Ada, until 1930. [Roux, around 1950]. Ben, 1970 to 1960.")
   expect page.contains(
@@ -96,10 +104,15 @@ test "an exhibition can contradict the line, or itself" {
   expect printed("Ada, until 1900.", ["1902 | Salon | Ada"]).contains("""
     CONTRADICTION: Ada lent it to Salon in 1902 (exhibition 1),
        but Ada parted with it in 1900 (entry 1).
+       The first can't be later than the second, because:
+       - a lender has the work throughout the loan
     """)
 
-  expect printed("Ada.", ["1903 to 1902 | Salon"])
-    .contains("CONTRADICTION: it was shown at Salon, which opened in 1903 (exhibition 1),")
+  backward = printed("Ada.", ["1903 to 1902 | Salon"])
+  expect backward.contains("Exhibition 1: Salon, 1903 to 1902 DISPUTED")
+  expect backward.contains(
+    "CONTRADICTION: it was shown at Salon, which opened in 1903 (exhibition 1),"
+  )
 }
 
 test "an exhibition with no entry of its own is set against the line" {
@@ -137,5 +150,39 @@ test "from line to page, each gap and each dealer is shown as one" (
     (before, some(_)) = page.cut_text("\n{index + 1}. {label}: Ada\n") else panic("no heading")
     mark = before.lines().last()?.get(0)
     if index > 0 { expect (mark == ':') == not draft.is_direct }
+  }
+}
+
+// Close years and few names make these records overlap, repeat and contradict each other.
+type CloseYear = Int where 1900 <= it <= 1912
+type Name = ada | ben | cy
+data Record { name: Name, is_dealer: Bool, is_direct: Bool, start: CloseYear?, end: CloseYear? }
+
+fn Record.dates(self) -> Text {
+  start = @start.map(year => Date { qualifier: :around, year })
+  dates.Span { start, end: @end.map(year => Date { year }) }.describe().replace("undated", "1906")
+}
+
+test "any records make a page, and a date that has moved has evidence under it" (
+  holders: List<Record>,
+  loans: List<Record>,
+) {
+  var line = "Dee"
+  for holder in holders {
+    entry = "{holder.name.name}, {holder.dates()}"
+    line.add(if holder.is_direct { "; " } else { ". " })
+    line.add(if holder.is_dealer { "[{entry}]" } else { entry })
+  }
+
+  rows = loans.map(loan => "{loan.dates()} | Salon | {loan.name.name}")
+  page = printed(line, rows.map(row => row[..]))
+  expect page.contains("DISPUTED") == page.contains("The first can't be later")
+
+  lines = page.lines()
+  for index, row in lines {
+    (shown, some(written)) = row.cut_text(" (written: around ") else continue
+    year = written[..4].to_int() else panic("no year")
+    has_moved = not shown.ends_with("between {year - 5} and {year + 5}")
+    expect has_moved == lines[index + 1].contains("since ")
   }
 }
