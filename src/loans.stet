@@ -6,17 +6,22 @@ import ./events
 import ./narrowing { Order }
 
 // Only an exhibition with exactly one matching entry is evidence for a date.
-pub type Lender = unnamed | not_in_line | entry(Size) | several(List<Size>)
+pub type Lender = unnamed | not_in_line | entry(Size) | several(Frozen<List<Size>>)
 
 pub fn find_lenders(entries: [Entry], exhibitions: [Exhibition]) -> List<Lender> {
   var by_name = Map<Text, List<Size>>()
   for index, entry in entries { by_name.get_or_insert(name_key(entry.name), []).push(index) }
 
+  lenders = Map.of(by_name.entry_list(), named => (named.key, lender_among(named.value)))
   exhibitions.map(exhibition => {
     name = exhibition.lender else return Lender.unnamed
-    matches = by_name.get(name_key(name)) else return Lender.not_in_line
-    if matches is [only] { Lender.entry(only) } else { Lender.several(matches) }
+    lenders.get(name_key(name)) else Lender.not_in_line
   })
+}
+
+// The list is frozen so that all of one lender's exhibitions share it.
+fn lender_among(matches: [Size]) -> Lender {
+  if matches is [only] { :entry(only) } else { :several(Frozen.of(copy matches)) }
 }
 
 // Ignores case, spacing, full stops and the marks that a line puts around a name.

@@ -1,0 +1,42 @@
+#!/bin/sh
+# Runs both commands on catalogues far larger than a gallery's, in the shapes that cost the most.
+set -eu
+
+python3 - <<'END'
+COUNT = 20000
+
+
+def name(number):
+    return "Holder " + "".join("abcdefghij"[int(digit)] for digit in str(number)) + "x"
+
+
+def save(file, line, exhibitions=(), works=1):
+    rows = "".join(f"exhibition: {year} | Salon | {lender}\n" for year, lender in exhibitions)
+    with open(file, "w") as out:
+        out.write(f"work: Pears\nline: {line}\n{rows}" * works)
+
+
+numbers = range(COUNT)
+save("many_works", "Ada, 1900; [Roux]. Ben, c. 1950.", works=COUNT)
+save(
+    "long_line",
+    "; ".join(f"[{name(n)}]" if n % 3 else name(n) for n in numbers),
+    [(1500 + n // 50, name(n)) for n in reversed(numbers)],
+)
+save("backward", "; ".join(f"{name(n)}, {2999 - n // 20}" for n in numbers))
+save("one_name", ". ".join(f"Ada, {1000 + n // 20}" for n in numbers), [(2500, "Ada")] * COUNT)
+END
+
+# Takes a catalogue, the timeline's exit code, and a text with the number of lines that have it.
+check() {
+  "$PROGRAM" compare "$1" > out
+  code=0
+  "$PROGRAM" timeline "$1" > out || code=$?
+  count=$(grep -cF -- "$3" out)
+  [ "$code $count" = "$2 $4" ] || { echo "$1: exit code $code, and $count of '$3'"; exit 1; }
+}
+
+check many_works 0 ': GAP.' 20000
+check long_line 0 'Dealer, not owner' 13333
+check backward 1 '. Owner: ' 20000
+check one_name 0 'more than one entry' 20000
