@@ -11,7 +11,8 @@ SPEC.md names the notation without defining it, so these are decisions for the g
   owner, and the dealer can't fill them.
 - **Is the full stop in `Madame X. Ben Keel` a gap?** It can't be told from the one in
   `John D. Keel`, so both are refused until the name is put in quotes. Initials and titles that begin
-  a name are taken as part of it, so a name that's nothing else, such as `"Mr. X."`, needs quotes.
+  a name are taken as part of it, except for the anonymous X. So a name that's nothing else, such as
+  `"Mr. B."`, needs quotes, or a gap after it is read as part of a longer name.
 
 ## Rules that must always hold
 1. A gap is never presented as a direct transfer.

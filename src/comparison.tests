@@ -49,3 +49,5 @@ test "a rewritten line that changes the entries isn't offered" {
   OldModule.write_line.answer_next("Ada; Roux.")
   expect not printed("Ada. (Roux).").contains("would agree")
 }
+
+test "any text can be compared" (line: Text) { expect not compare(line).lines.is_empty() }

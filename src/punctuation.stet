@@ -45,8 +45,8 @@ fn after_stop(before: Str, after: Str, position: Position) -> Position {
   is_prefix = is_initial(word) or titles.has(word)
   if not is_prefix and not suffixes.has(word) { return :entry_start }
 
-  // As in "Dr. J.-P. Keel, St. Ives".
-  if others.chars.all(is_word_break) {
+  // As in "Dr. J.-P. Keel, St. Ives". X stands for an anonymous owner, so it may end a name.
+  if others.chars.all(is_word_break) and word != "X" {
     if is_prefix and position is :entry_start | :name_start { return :name_start }
     if word == "St" and position == :place_start { return :inside }
   }

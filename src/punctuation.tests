@@ -22,6 +22,7 @@ test "a full stop stays where the entry can't have ended" {
     "[É. Roux & Co.]",
     "Roe & Co., Washington, D.C., 1900",
     "Ada, Washington D.C.",
+    "M. X., Paris",
     `"John D. Keel", "Bond St. Arcade"`,
   )
 
@@ -34,7 +35,9 @@ test "a separator can follow an abbreviation or a quote" {
 }
 
 test "a full stop that may be a gap is refused" {
-  expect entry_ends(each("Madame X. Ben", "Madame X.Ben")) fails DoubtfulStop { word: "X" }
+  expect entry_ends(
+    each("Madame X. Ben", "Madame X.Ben", "Mme. X. Ben", "X. Ben")
+  ) fails DoubtfulStop { word: "X" }
   expect entry_ends("Roe & Co. Ben") fails DoubtfulStop { word: "Co" }
   expect entry_ends("Ada, Bond St. Ben") fails DoubtfulStop { word: "St" }
   expect entry_ends("Ada, Washington, D.C. Ben") fails DoubtfulStop { word: "C" }
