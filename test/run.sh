@@ -22,6 +22,13 @@ printf 'work: Figs\nline: Ada; (Roux).\n' > works
 expect_exit 1 "$PROGRAM" compare works
 expect_text out 'Both would agree on: Ada; [Roux].'
 
+gallery="$(dirname "$0")/../examples/gallery.txt"
+expect_exit 1 "$PROGRAM" timeline "$gallery"
+expect_text out '3. Dealer, not owner: Galerie Orsk & Co., Paris'
+expect_text out 'certainly undocumented: 1939 to 1949'
+expect_text out 'CONTRADICTION: Edda Lindqvale acquired it in 1926 (entry 2),'
+expect_text out 'UNREADABLE: the full stop in "X."'
+
 expect_exit 2 "$PROGRAM" compare missing
 expect_text err 'no such file or folder'
 
