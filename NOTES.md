@@ -20,5 +20,29 @@ SPEC.md names the notation without defining it, so these are decisions for the g
 3. Every narrowed date stays inside its original range.
 4. Every narrowed date names the evidence that narrowed it.
 5. Narrowing never rules out a day that the records allow.
-6. Records that contradict each other are reported, and never used to narrow a date.
+6. Dates that contradict each other are reported, and a disputed date never narrows another.
 7. Whenever the old reader and the new one read a line differently, the comparison says so.
+
+## Other rules
+- A plain date allows any day of its year or month. Years run from 1000 to 2999, and months are
+  English names in full.
+- A direct transfer happens on one day. Everything before a gap ends by the time that anything after
+  it begins. A line's final full stop is optional, and says nothing.
+- A dealer after a gap, or at the start of a line, held the work for an owner who isn't recorded.
+- A date is disputed if no day fits all that the records say about it. The program doesn't guess
+  which record is wrong, and still narrows the work's other dates.
+- A semicolon whose date is disputed is shown as a possible gap, and not as a direct transfer.
+- Each date is reported against the date that contradicts it most on either side, so mending one
+  contradiction can reveal a smaller one.
+- A lender had the work for the whole exhibition. Lenders are matched to entries by name, ignoring
+  case, spacing, full stops, quotes and brackets.
+- An exhibition narrows dates only if its lender has exactly one entry. Any other is noted if it
+  certainly falls in a gap, which it never closes. It's a contradiction if its lender isn't in the
+  line and the line has an owner for that time, or if it fits none of its lender's entries. Such a
+  contradiction marks no date as disputed.
+- A line that can't be read is reported, and the other works are still printed. A mistake in the
+  catalogue's own layout stops the run before anything is printed.
+- No name or place can hold a semicolon, a bracket or a double quote, even inside quotes.
+- The comparison goes by position. Where the readers differ and both accept the line, it offers the
+  line as Python would write the new reader's entries, if both then read that the same.
+- Control characters in a catalogue are printed as U+FFFD.
