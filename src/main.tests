@@ -54,3 +54,139 @@ test "lost output exits with 3" with scenarios {
     expect process.wait_for_exit(1m) == 3
   })
 }
+
+fn expect_printed(command: Str, works: Str, printed: Str, exit_code: u8 = 0) {
+  with_tool(() => {
+    expect run_command("{command} -", input: works)
+      == CommandResult { exit_code, stdout: "{printed}\n" }
+  })
+}
+
+test "a title isn't an owner, so its bearer's loan is no contradiction" with scenarios {
+  works = """
+    work: Pears
+    line: Ada Vane, 1880; Capt. John Keel, London, 1900; Ben Roe, 1920 to 1930.
+    exhibition: 1910 | Winter Salon | Capt. John Keel
+    """
+
+  printed = """
+    Pears
+      Nothing is recorded before this.
+      1. Owner: Ada Vane
+         from   1880
+         until  1900 (no date is written)
+                  since Capt. John Keel acquired it in 1900 (entry 2)
+      | direct transfer
+      2. Owner: Capt. John Keel, London
+         from   1900
+         until  1920 (no date is written)
+                  since Ben Roe acquired it in 1920 (entry 3)
+      | direct transfer
+      3. Owner: Ben Roe
+         from   1920
+         until  1930
+      Nothing is recorded after this.
+      Exhibition 1: Winter Salon, 1910
+         Lent by Capt. John Keel (entry 2).
+    """
+
+  expect_printed("timeline", works, printed)
+}
+
+test "titles can follow each other, and begin a dealer's name or a place" with scenarios {
+  works = """
+    work: Figs
+    line: Rt. Hon. Wm. Keel, Mt. Vernon, 1900 to 1910. [Messrs. Roux, 1920 to 1921]; Lt.-Col. Ben Roe, 1921 to 1930.
+    """
+
+  printed = """
+    Figs
+      Nothing is recorded before this.
+      1. Owner: Rt. Hon. Wm. Keel, Mt. Vernon
+         from   1900
+         until  1910
+      : GAP. Nothing records how it reached Messrs. Roux.
+      :   certainly undocumented: 1911 to 1919
+      :   possibly undocumented: 1910 to 1920
+      2. Dealer, not owner: Messrs. Roux
+         from   1920
+         until  1921
+         The line doesn't say who owned it then.
+      | direct transfer
+      3. Owner: Lt.-Col. Ben Roe
+         from   1921
+         until  1930
+      Nothing is recorded after this.
+    """
+
+  expect_printed("timeline", works, printed)
+}
+
+test "a title or a suffix in mid-name is refused" with scenarios {
+  works = """
+    work: Limes
+    line: Ada Hon. Ben Roe, 1950.
+    work: Dates
+    line: Ada Vane; John Keel Esq. Ben Roe, 1950.
+    """
+
+  printed = """
+    Limes
+      UNREADABLE: the full stop in "Hon." may or may not be a gap, so put that name or place in quotes
+
+    Dates
+      UNREADABLE: the full stop in "Esq." may or may not be a gap, so put that name or place in quotes
+    """
+
+  expect_printed("timeline", works, printed, exit_code: 1)
+}
+
+test "a quoted title is a whole name" with scenarios {
+  works = """
+    work: Cherries
+    line: "Col", 1900 to 1910; "Gen". Ben Roe, 1930 to 1940.
+    """
+
+  printed = """
+    Cherries
+      Nothing is recorded before this.
+      1. Owner: Col
+         from   1900
+         until  1910
+      | direct transfer
+      2. Owner: Gen
+         from   1910 (no date is written)
+                  since Col parted with it in 1910 (entry 1)
+         until  between 1910 and 1930 (no date is written)
+                  not before 1910, since Col parted with it in 1910 (entry 1)
+                  not after 1930, since Ben Roe acquired it in 1930 (entry 3)
+      : GAP. Nothing records how it reached Ben Roe.
+      :   possibly undocumented: 1910 to 1930
+      3. Owner: Ben Roe
+         from   1930
+         until  1940
+      Nothing is recorded after this.
+    """
+
+  expect_printed("timeline", works, printed)
+}
+
+test "compare shows where the old reader takes a title for an owner" with scenarios {
+  works = """
+    work: Pears
+    line: Ada Vane, 1880; Capt. John Keel, London, 1900.
+    """
+
+  printed = """
+    Pears
+      Entry 2 differs.
+        old: owner "Capt", undated, by direct transfer
+        new: owner "Capt. John Keel" of "London", 1900, by direct transfer
+      Entry 3 differs.
+        old: owner "John Keel" of "London", 1900, from an unknown source
+        new: no such entry
+      Both would agree on: Ada Vane, 1880; "Capt. John Keel", London, 1900.
+    """
+
+  expect_printed("compare", works, printed, exit_code: 1)
+}
