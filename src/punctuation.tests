@@ -1,3 +1,7 @@
+import ./entries { Entry }
+import ./old_module { OldModule }
+import ./reader
+
 // Shows the text with a bar in place of each separator.
 fn marked(text: Str) -> Text {
   var parts = List<Str>(), start = 0
@@ -42,4 +46,16 @@ test "a full stop that may be a gap is refused" {
   expect entry_ends("Ada, Bond St. Ben") fails DoubtfulStop { word: "St" }
   expect entry_ends("Ada, Washington, D.C. Ben") fails DoubtfulStop { word: "C" }
   expect entry_ends("Ada, Washington D.C. Ben") fails DoubtfulStop { word: "C" }
+}
+
+// Python has its own lists, so this fails if a word is added here and the writer isn't told.
+test "Python writes a gap after any abbreviation so that both readers find it" {
+  for word in titles + suffixes {
+    for name in [word, "Ada {word}", "Ada-{word}"] {
+      written = [Entry { name }, Entry { name: "Ada", place: name }, Entry { name: "Ben" }]
+      line = OldModule.write_line(written)
+      expect reader.read_line(line) == written
+      expect OldModule.split_line(line) == written
+    }
+  }
 }

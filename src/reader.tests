@@ -1,3 +1,4 @@
+import sim
 import ./dates { Date }
 
 test "a line has owners, dealers, transfers and gaps" {
@@ -74,4 +75,74 @@ test "in any jumble that's accepted, every semicolon and bracket counts" (parts:
   found = read_line(line) catch _ { return }
   expect found.count(entry => entry.link == :direct) == line.count(";")
   expect found.count(entry => entry.role == :dealer) == line.count("[")
+}
+
+// The gallery's abbreviations, which are kept apart from the reader's own lists.
+const like_dr =
+  "Mr Mrs Ms Dr Mme Mlle Prof Rev Capt Col Gen Maj Lt Adm Hon Rt Messrs Wm Thos Geo Chas"
+
+const like_st = "St Mt Ft"
+const like_co = "Co Ltd Inc Jr Sr Bros Esq Bt Cie"
+
+fn draw(words: Str) -> Text { sim.one_of(words.words().map(word => "{word}")) }
+
+fn draw_name() -> Text {
+  var name = ""
+  for _ in 0..Sim.below(4) {
+    name.add(draw("{like_dr} {like_st} É") + sim.one_of([". ", ".-", "."]))
+  }
+
+  name + sim.one_of(["Ben Roe", "Roe & {draw(like_co)}."])
+}
+
+fn draw_place() -> Text { sim.one_of(["", "Ghent", "{draw(like_st)}. Vernon"]) }
+
+data Holder { role: Role, link: Link, is_dated: Bool }
+
+test "abbreviations never make or hide an owner or a gap" (holders: List<Holder>) {
+  var line = "Ada", meant: List<Entry> = [Entry { name: "Ada" }]
+  for holder in holders {
+    var entry = Entry {
+      name: draw_name(),
+      place: draw_place(),
+      role: holder.role,
+      link: holder.link,
+    }
+
+    var text = copy entry.name
+    if not entry.place.is_empty() { text.add(", {entry.place}") }
+    if holder.is_dated {
+      entry.span.start = Date { year: 1900 }
+      text.add(", 1900")
+    }
+
+    if holder.role == :dealer { text = sim.one_of(["[{text}]", "({text})"]) }
+    line.add(if holder.link == :direct { "; {text}" } else { ". {text}" })
+    meant.push(entry)
+  }
+
+  expect read_line("{line}.") == meant
+}
+
+// Says what was read or why not, with a star in place of the word.
+fn reading_with(word: Str, pattern: Str) -> Text {
+  reading = "{read_line(pattern.replace("*", word))}" catch e { e.explain() }
+  reading.replace(word, "*")
+}
+
+test "each abbreviation is read like the others of its kind, wherever it stands" {
+  (model, words) = each(("Dr", like_dr), ("St", like_st), ("Co", like_co))
+  for before in ["", "Ada ", "Ada, ", "Ada, Bond ", "Ada; ", "Ada. ", "É. ", "É.-", "[", "\""] {
+    for after in ["", " Ben", "Ben", " É. Ben", ", 1900", "; Ben", ". Ben", " Ben]", "]", "\""] {
+      pattern = "{before}*.{after}."
+      for word in words.words() {
+        expect reading_with(word, pattern) == reading_with(model, pattern)
+      }
+    }
+  }
+}
+
+test "the full stop after any other word is a gap" {
+  name = each("Cmdr", "capt", "CAPT", "Colt", "Ada col", "Ada esq")
+  expect read_line("{name}. Ben") == [Entry { name }, Entry { name: "Ben" }]
 }
