@@ -22,6 +22,8 @@ SPEC.md names the notation without defining it, so these are decisions for the g
 5. Narrowing never rules out a day that the records allow.
 6. Dates that contradict each other are reported, and a disputed date never narrows another.
 7. Whenever the old reader and the new one read a line differently, the comparison says so.
+8. Whatever the gallery's writer writes is read back as the same entries by both readers.
+9. A listed title at the start of a name never makes an owner or a gap.
 
 ## Other rules
 - A plain date allows any day of its year or month. Years run from 1000 to 2999, and months are
@@ -43,6 +45,8 @@ SPEC.md names the notation without defining it, so these are decisions for the g
 - A line that can't be read is reported, and the other works are still printed. A mistake in the
   catalogue's own layout stops the run before anything is printed.
 - No name or place can hold a semicolon, a bracket or a double quote, even inside quotes.
+- The old reader doesn't learn new abbreviations, so the comparison shows where it takes a title for
+  an owner. The writer quotes a name or a place that ends in any that either reader knows.
 - The comparison goes by position. Where the readers differ and both accept the line, it offers the
   line as Python would write the new reader's entries, if both then read that the same.
 - Control characters in a catalogue are printed as U+FFFD.

@@ -45,6 +45,24 @@ and each is `NAME, PLACE, DATES`, where only the name is needed.
 | `1920`, `May 1920`, `2 May 1920` | a date, which may follow `before`, `after`, `around` or `c.` |
 | `"John D. Keel"`, `"Studio 54"` | a name or a place with digits or punctuation in it |
 
+### Abbreviations
+These are all the abbreviations that are known, with capitals as shown.
+
+| Where it needs no quotes | Abbreviation |
+|-|-|
+| at the start of a name, alone or in a row | Mr. Mrs. Ms. Dr. Mme. Mlle. Prof. Rev. Capt. Col. Gen. Maj. Lt. Adm. Hon. Rt. Messrs. Wm. Thos. Geo. Chas. and any initial but the anonymous X. |
+| there, or at the start of a place | St. Mt. Ft. |
+| at the end of a name or a place | Co. Ltd. Inc. Jr. Sr. Bros. Esq. Bt. Cie. |
+| before a date | c. |
+
+Anywhere else in mid-name, as in `Ada Hon. Ben Roe` or `John D. Keel`, such a full stop may or may
+not be a gap, so the line is refused until the name is in quotes. There are two limits:
+
+- Any other abbreviation in mid-name needs quotes, or its full stop is read as a gap. Write
+  `"Cmdr. John Keel"`.
+- A name made only of titles and initials needs quotes, or a gap after it is read as part of a longer
+  name. Write `"Col". Ben Roe` or `"Mr. B.". Ben Roe`. So does a place that's only St, Mt or Ft.
+
 ## What's proved
 - An entry is read as direct exactly when a semicolon comes before it, and as an owner exactly when
   it has no bracket. A timeline keeps each entry's role, and each of its gaps, whatever the dates

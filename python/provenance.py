@@ -17,6 +17,10 @@ MONTHS = (
     "January February March April May June July August September October November December"
 ).split()
 ABBREVIATIONS = set("c Mr Mrs Ms Dr St Mme Mlle Prof Rev Co Ltd Inc Jr Sr Bros".split())
+# The writer also protects the words that only the new reader knows, in src/punctuation.stet.
+QUOTED_ENDINGS = ABBREVIATIONS | set(
+    "Capt Col Gen Maj Lt Adm Hon Rt Messrs Wm Thos Geo Chas Mt Ft Esq Bt Cie".split()
+)
 
 DATE = re.compile(
     r"(?:(before|after|around|c\.) )?(?:(?:([0-9]{1,2}) )?(%s) )?([12][0-9]{3})" % "|".join(MONTHS)
@@ -83,7 +87,7 @@ def _write_words(words):
         and words == words.strip()
         and words.split()[0] not in DATE_WORDS
         # A gap's full stop may come next, and mustn't look like the end of an abbreviation.
-        and not _ends_in_abbreviation(words)
+        and not _ends_in_abbreviation(words, QUOTED_ENDINGS)
     )
     return words if is_plain else f'"{words}"'
 
@@ -99,15 +103,15 @@ def split_line(line):
     entries, start, is_direct = [], 0, False
     for mark in re.finditer(r'"[^"]*"|;|\.(?= )', line):
         text = line[start : mark.start()]
-        if mark[0] == ";" or (mark[0] == "." and not _ends_in_abbreviation(text)):
+        if mark[0] == ";" or (mark[0] == "." and not _ends_in_abbreviation(text, ABBREVIATIONS)):
             entries.append(_split_entry(text, is_direct))
             start, is_direct = mark.end(), mark[0] == ";"
     return entries + [_split_entry(line[start:], is_direct)]
 
 
-def _ends_in_abbreviation(text):
+def _ends_in_abbreviation(text, abbreviations):
     word = re.split(r"[ .,\[-]", text[-8:])[-1]
-    return word in ABBREVIATIONS or (len(word) == 1 and word.isupper())
+    return word in abbreviations or (len(word) == 1 and word.isupper())
 
 
 def _split_entry(text, is_direct):

@@ -29,6 +29,10 @@ class ProvenanceTest(unittest.TestCase):
             [Entry("Dr. J. Keel", "St. Ives", start=Date(1900, qualifier="around"))],
         )
 
+    def test_a_title_that_only_the_new_reader_knows_is_quoted_but_still_splits(self):
+        self.assertEqual(write_line([Entry("Col"), Entry("Col Roe")]), '"Col". Col Roe.')
+        self.assertEqual(split_line("Col. Ben Roe."), [Entry("Col"), Entry("Ben Roe")])
+
     def test_an_unknown_date_is_left_in_the_place(self):
         self.assertEqual(split_line("Ada, Ghent, 1920s."), [Entry("Ada", "Ghent, 1920s")])
 

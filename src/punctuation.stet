@@ -4,8 +4,14 @@
 // stop stays in a name only where the entry can't have ended, and a doubtful one is refused.
 import unicode
 
-const titles: List<Text> = ["Mr", "Mrs", "Ms", "Dr", "St", "Mme", "Mlle", "Prof", "Rev"]
-const suffixes: List<Text> = ["Co", "Ltd", "Inc", "Jr", "Sr", "Bros"]
+// README.md lists these words, and the writer in python/provenance.py has to know them too.
+const titles: List<Text> = [
+  "Mr", "Mrs", "Ms", "Dr", "Mme", "Mlle", "Prof", "Rev", "Capt", "Col", "Gen", "Maj", "Lt", "Adm",
+  "Hon", "Rt", "Messrs", "Wm", "Thos", "Geo", "Chas",
+]
+
+const place_titles: List<Text> = ["St", "Mt", "Ft"]  // These can begin a place as well as a name.
+const suffixes: List<Text> = ["Co", "Ltd", "Inc", "Jr", "Sr", "Bros", "Esq", "Bt", "Cie"]
 
 // The full stop after `word` may be a gap, or part of a name.
 pub data DoubtfulStop { word: Text }
@@ -42,13 +48,13 @@ fn after_stop(before: Str, after: Str, position: Position) -> Position {
   (others, word) = split_last_word(before)
   if word == "c" { return :inside }  // This is "circa", as in "c. 1920".
 
-  is_prefix = is_initial(word) or titles.has(word)
+  is_prefix = is_initial(word) or titles.has(word) or place_titles.has(word)
   if not is_prefix and not suffixes.has(word) { return :entry_start }
 
   // As in "Dr. J.-P. Keel, St. Ives". X stands for an anonymous owner, so it may end a name.
   if others.chars.all(is_word_break) and word != "X" {
     if is_prefix and position is :entry_start | :name_start { return :name_start }
-    if word == "St" and position == :place_start { return :inside }
+    if place_titles.has(word) and position == :place_start { return :inside }
   }
 
   // As in "Roe & Co., Washington D.C.; Ada".

@@ -50,7 +50,7 @@ test "a full stop that may be a gap is refused" {
 
 // Python has its own lists, so this fails if a word is added here and the writer isn't told.
 test "Python writes a gap after any abbreviation so that both readers find it" {
-  for word in titles + suffixes {
+  for word in titles + place_titles + suffixes {
     for name in [word, "Ada {word}", "Ada-{word}"] {
       written = [Entry { name }, Entry { name: "Ada", place: name }, Entry { name: "Ben" }]
       line = OldModule.write_line(written)
@@ -58,4 +58,10 @@ test "Python writes a gap after any abbreviation so that both readers find it" {
       expect OldModule.split_line(line) == written
     }
   }
+}
+
+const readme: [u8] = embed "../README.md"
+
+test "README.md lists every abbreviation" {
+  for word in titles + place_titles + suffixes { expect readme.contains(" {word}. ") }
 }
