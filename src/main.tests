@@ -175,6 +175,8 @@ test "compare shows where the old reader takes a title for an owner" with scenar
   works = """
     work: Pears
     line: Ada Vane, 1880; Capt. John Keel, London, 1900.
+    work: Plums
+    line: John Keel, Cambridge, Mass., 1900 to 1910.
     """
 
   printed = """
@@ -186,7 +188,65 @@ test "compare shows where the old reader takes a title for an owner" with scenar
         old: owner "John Keel" of "London", 1900, from an unknown source
         new: no such entry
       Both would agree on: Ada Vane, 1880; "Capt. John Keel", London, 1900.
+
+    Plums
+      Both readers find the same 1 entry.
     """
 
   expect_printed("compare", works, printed, exit_code: 1)
+}
+
+test "a full stop before a comma belongs to its word" with scenarios {
+  works = """
+    work: Plums
+    line: John Keel Esq., Cambridge, Mass., 1900 to 1910.
+    """
+
+  printed = """
+    Plums
+      Nothing is recorded before this.
+      1. Owner: John Keel Esq., Cambridge, Mass.
+         from   1900
+         until  1910
+      Nothing is recorded after this.
+    """
+
+  expect_printed("timeline", works, printed)
+}
+
+test "a full stop before a semicolon, a bracket or a gap belongs to its word" with scenarios {
+  works = """
+    work: Quinces
+    line: Ada Vane, Hartford, Conn.; [Roux Succ.]; Ben Roe, Salem, Mass.. Cy Frey, Kent. Dee Orsk.
+    """
+
+  printed = """
+    Quinces
+      Nothing is recorded before this.
+      1. Owner: Ada Vane, Hartford, Conn.
+         from   unknown
+         until  unknown
+      | direct transfer
+      2. Dealer, not owner: Roux Succ.
+         from   unknown
+         until  unknown
+         By the line, Ada Vane (entry 1) still owned it.
+      | direct transfer
+      3. Owner: Ben Roe, Salem, Mass.
+         from   unknown
+         until  unknown
+      : GAP. Nothing records how it reached Cy Frey.
+      :   possibly undocumented: any time
+      4. Owner: Cy Frey, Kent
+         from   unknown
+         until  unknown
+      : GAP. Nothing records how it reached Dee Orsk.
+      :   possibly undocumented: any time
+      5. Owner: Dee Orsk
+         from   unknown
+         until  unknown
+      Nothing is recorded after this.
+    """
+
+  expect_printed("timeline", works, printed)
 }
