@@ -86,16 +86,25 @@ const like_co = "Co Ltd Inc Jr Sr Bros Esq Bt Cie"
 
 fn draw(words: Str) -> Text { sim.one_of(words.words().map(word => "{word}")) }
 
+// Any word at all, which is seldom a listed one.
+fn draw_word() -> Text {
+  var word = ""
+  for _ in 0..=Sim.below(3) { word.add(draw("Mass c X é e\u{301} 松 d’ 's &")) }
+  word
+}
+
 fn draw_name() -> Text {
   var name = ""
   for _ in 0..Sim.below(4) {
     name.add(draw("{like_dr} {like_st} É") + sim.one_of([". ", ".-", "."]))
   }
 
-  name + sim.one_of(["Ben Roe", "Roe & {draw(like_co)}."])
+  name + sim.one_of(["Ben Roe", "Roe & {draw(like_co)}.", "Roe {draw_word()}."])
 }
 
-fn draw_place() -> Text { sim.one_of(["", "Ghent", "{draw(like_st)}. Vernon"]) }
+fn draw_place() -> Text {
+  sim.one_of(["", "Ghent", "{draw(like_st)}. Vernon", "Salem, North {draw_word()}."])
+}
 
 data Holder { role: Role, link: Link, is_dated: Bool }
 
@@ -145,4 +154,27 @@ test "each abbreviation is read like the others of its kind, wherever it stands"
 test "the full stop after any other word is a gap" {
   name = each("Cmdr", "capt", "CAPT", "Colt", "Ada col", "Ada esq")
   expect read_line("{name}. Ben") == [Entry { name }, Entry { name: "Ben" }]
+}
+
+test "a full stop that can't be a gap belongs to its word, whatever the word is" {
+  word = each("Mass", "Ada", "succ", "X", "c", "&c", "Jones'", "Zoe\u{308}", "松方")
+  name = "Roe {word}."
+  expect read_line("{name}, {name}, {name}; [{name}]; ({name}). {name}. {name}.") == [
+    Entry { name, place: "{name}, {name}" },
+    Entry { name, role: :dealer, link: :direct },
+    Entry { name, role: :dealer, link: :direct },
+    Entry { name },
+    Entry { name },
+  ]
+}
+
+test "a full stop that follows no word of a name or a place is still a gap" {
+  before = each("Ada, 1900", "Ada, c. May 1900", "[Roux]", "(Roux)", `"Ada"`, "Ada ", "Roe & Co.")
+  after = each("; Ben", ", Ghent", ". Ben", ".")
+  expect read_line("{before}.{after}") fails :blank_field
+}
+
+test "a space after a full stop keeps it from its word" {
+  expect read_line(each("Ada, Mass. ; Ben", "Ada, Mass. , 1900", "Ada. . Ben")) fails :blank_field
+  expect read_line(each("Roe & c. , Paris", "[Roe & c. ]")) fails :bad_words("Roe & c.")
 }
