@@ -23,7 +23,8 @@ SPEC.md names the notation without defining it, so these are decisions for the g
 6. Dates that contradict each other are reported, and a disputed date never narrows another.
 7. Whenever the old reader and the new one read a line differently, the comparison says so.
 8. Whatever the gallery's writer writes is read back as the same entries by both readers.
-9. A listed title at the start of a name never makes an owner or a gap.
+9. A listed title at the start of a name, or a full stop just before a comma, never makes an owner
+   or a gap.
 
 ## Other rules
 - A plain date allows any day of its year or month. Years run from 1000 to 2999, and months are
@@ -44,6 +45,9 @@ SPEC.md names the notation without defining it, so these are decisions for the g
   contradiction marks no date as disputed.
 - A line that can't be read is reported, and the other works are still printed. A mistake in the
   catalogue's own layout stops the run before anything is printed.
+- A date, a closing bracket and a closing quote aren't words of a name or a place, and keep no full
+  stop. So `Ada, 1900.; Ben`, `[Roux].; Ben` and `"Ada".; Ben` are refused.
+- An unquoted name or place can end in "c.", as in `Roe & c., Paris`. Anywhere else it's for dates.
 - No name or place can hold a semicolon, a bracket or a double quote, even inside quotes.
 - The old reader doesn't learn new abbreviations, so the comparison shows where it takes a title for
   an owner. The writer quotes a name or a place that ends in any that either reader knows.

@@ -55,8 +55,12 @@ These are all the abbreviations that are known, with capitals as shown.
 | at the end of a name or a place | Co. Ltd. Inc. Jr. Sr. Bros. Esq. Bt. Cie. |
 | before a date | c. |
 
-Anywhere else in mid-name, as in `Ada Hon. Ben Roe` or `John D. Keel`, such a full stop may or may
-not be a gap, so the line is refused until the name is in quotes. There are two limits:
+Any word of a name or a place, listed or not, keeps its full stop if the very next character is a
+comma, a semicolon, a closing bracket or a second full stop. So `Cambridge, Mass., 1900` needs no
+quotes, `Mass.; Ben` is a direct transfer, and `Mass.. Ben` is a gap.
+
+Anywhere else, as in `Ada Hon. Ben Roe` or `John D. Keel`, a known abbreviation's full stop may or
+may not be a gap, so the line is refused until the name is in quotes. There are two limits:
 
 - Any other abbreviation in mid-name needs quotes, or its full stop is read as a gap. Write
   `"Cmdr. John Keel"`.

@@ -48,6 +48,10 @@ fn after_stop(before: Str, after: Str, position: Position) -> Position {
   (others, word) = split_last_word(before)
   if word == "c" { return :inside }  // This is "circa", as in "c. 1920".
 
+  // As in "Roe & Co., Cambridge, Mass.; Ada". If nothing is left, the final full stop came next.
+  is_before_mark = after.is_empty() or after[0] is ',' | ';' | '.' | ']' | ')'
+  if is_before_mark and is_name_word(word) { return :inside }
+
   is_prefix = is_initial(word) or titles.has(word) or place_titles.has(word)
   if not is_prefix and not suffixes.has(word) { return :entry_start }
 
@@ -57,15 +61,15 @@ fn after_stop(before: Str, after: Str, position: Position) -> Position {
     if place_titles.has(word) and position == :place_start { return :inside }
   }
 
-  // As in "Roe & Co., Washington D.C.; Ada".
-  if after.is_empty() or after[0] is ',' | ';' | '.' | ']' | ')' { return :inside }
+  // As in "Washington D.C.; Ada".
   if is_initial(word) and is_initial(after.cut('.').0) { return :inside }
   fail DoubtfulStop { word }
 }
 
-// Says whether the text has a "c.", which `entry_ends` never takes for a gap.
-pub fn has_circa(text: Str) -> Bool {
-  parts = text.split('.').list()
+// Says whether a field has a "c." that may hide a gap, since `entry_ends` never takes it for one.
+// The field is untrimmed, so a full stop at its very end is right before a mark, and hides nothing.
+pub fn has_circa(field: Str) -> Bool {
+  parts = field.trim_suffix(".").split('.').list()
   parts[..parts.size - 1].any(part => split_last_word(part).1 == "c")
 }
 
@@ -75,6 +79,19 @@ fn split_last_word(text: Str) -> (Str, Str) {
 
 fn is_word_break(char: Char) -> Bool { char.is_space() or char is '-' | '[' | '(' }
 
+// A year isn't such a word, and nor is one that ends in a bracket or a quote.
+fn is_name_word(word: Str) -> Bool {
+  is_initial(word) or (not word.is_empty() and word.chars.all(is_plain_char))
+}
+
 fn is_initial(word: Str) -> Bool {
   unicode.grapheme_count(word) == 1 and word.chars.any(unicode.is_upper)
+}
+
+// Says whether a name or a place can have this character without quotes.
+pub fn is_plain_char(char: Char) -> Bool {
+  unicode.is_letter(char)
+    or unicode.category(char).label.starts_with("M")  // This is an accent typed by itself.
+    or char.is_space()
+    or char is '.' | '\'' | '’' | '-' | '&'
 }

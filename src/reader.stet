@@ -74,8 +74,9 @@ fn read_entry(text: Str, link: Link) -> Entry {
   role: Role = if text.bytes.any(is_bracket) { :dealer } else { :owner }
   var fields = split_fields(if role == :dealer { inside_brackets(text) } else { text })
   var span = Span {}
-  if fields.size > 1 and looks_like_dates(fields[fields.size - 1]) {
-    last = fields.remove(fields.size - 1)
+  last = unicode.trim(fields[fields.size - 1])
+  if fields.size > 1 and looks_like_dates(last) {
+    fields.remove(fields.size - 1)
     span = dates.read_span(last) else fail Refusal.bad_dates(last)
   }
 
@@ -94,18 +95,18 @@ fn inside_brackets(text: Str) -> Str {
   entry[1..entry.size - 1]
 }
 
-// Splits at the commas that are outside quotes, and trims each part.
+// Splits at the commas that are outside quotes.
 fn split_fields(text: Str) -> List<Str> {
   var fields = List<Str>(), start = 0, is_quoted = false
   for at, byte in text.bytes {
     if byte == '"' { is_quoted = not is_quoted }
     if byte == ',' and not is_quoted {
-      fields.push(unicode.trim(text[start..at]))
+      fields.push(text[start..at])
       start = at + 1
     }
   }
 
-  fields.push(unicode.trim(text[start..]))
+  fields.push(text[start..])
   fields
 }
 
@@ -114,13 +115,14 @@ fn looks_like_dates(field: Str) -> Bool {
 }
 
 // Reads a name or a place.
-fn read_words(field: Str) -> Str {
+fn read_words(untrimmed: Str) -> Str {
+  field = unicode.trim(untrimmed)
   quoted = between_quotes(field)
   words = quoted else field
   if unicode.trim(words).is_empty() { fail Refusal.blank_field }
 
   is_valid = if quoted is none {
-    is_plain(words)
+    is_plain(words) and not punctuation.has_circa(untrimmed)
   } else {
     not words.has('"') and not words.has(';')
   }
@@ -131,16 +133,7 @@ fn read_words(field: Str) -> Str {
 
 fn between_quotes(field: Str) -> Str? { (try field.strip_prefix("\"")).strip_suffix("\"") }
 
-// Plain words can't be a misplaced date or a mistyped mark. "c." is only for dates.
+// Plain words can't be a misplaced date or a mistyped mark.
 fn is_plain(words: Str) -> Bool {
-  words.chars.all(is_plain_char)
-    and not dates.begins_like_date(words)
-    and not punctuation.has_circa(words)
-}
-
-fn is_plain_char(char: Char) -> Bool {
-  unicode.is_letter(char)
-    or unicode.category(char).label.starts_with("M")  // This is an accent typed by itself.
-    or char.is_space()
-    or char is '.' | '\'' | '’' | '-' | '&'
+  words.chars.all(punctuation.is_plain_char) and not dates.begins_like_date(words)
 }

@@ -50,7 +50,7 @@ test "nothing can swallow a separator" {
 
 test "an entry needs a name" {
   expect read_line(
-    each("", ".", "Ada;", "Ada;; Ben", "Ada.; Ben", "[]", `""`, ", 1920", "Ada,, 1920")
+    each("", ".", "Ada;", "Ada;; Ben", "Ada, 1900.; Ben", "[]", `""`, ", 1920", "Ada,, 1920")
   ) fails :blank_field
 }
 
