@@ -62,3 +62,8 @@ test "both readers recover whatever Python writes" (drafts: List<Draft>) {
   expect reader.read_line(line) == written
   expect OldModule.split_line(line) == written
 }
+
+test "a gap after two letters that print as one is read back" {
+  written = [Entry { name: "A\u{e33}" }, Entry { name: "Ben" }]
+  expect reader.read_line(OldModule.write_line(written)) == written
+}
