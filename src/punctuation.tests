@@ -65,3 +65,12 @@ const readme: [u8] = embed "../README.md"
 test "README.md lists every abbreviation" {
   for word in titles + place_titles + suffixes { expect readme.contains(" {word}. ") }
 }
+
+// The writer quotes a lone capital, but leaves longer words of letters as they are.
+test "no two letters are taken for an initial" {
+  for code in 0..=0x10ffff {
+    if Char.of(u32(code)) is some(char) and unicode.is_letter(char) {
+      expect ["A{char}", "{char}A"].filter(word => is_initial(word)) == []
+    }
+  }
+}
