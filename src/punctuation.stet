@@ -84,8 +84,11 @@ fn is_name_word(word: Str) -> Bool {
   is_initial(word) or (not word.is_empty() and word.chars.all(is_plain_char))
 }
 
+// One capital, with any accents. In a few scripts a grapheme can have two letters.
 fn is_initial(word: Str) -> Bool {
-  unicode.grapheme_count(word) == 1 and word.chars.any(unicode.is_upper)
+  unicode.grapheme_count(word) == 1
+    and word.chars.any(unicode.is_upper)
+    and word.char_list().count(unicode.is_letter) <= 1
 }
 
 // Says whether a name or a place can have this character without quotes.
