@@ -1,18 +1,7 @@
 # Notes
 
 ## Open questions
-SPEC.md names the notation without defining it, so these are decisions for the gallery to confirm.
-
-- **How wide is "around"?** Five of the date's smallest unit on each side, so around 1920 is 1915
-  to 1925, and around June 1920 is January to November.
-- **Does a date include its own year?** "Before 1920" and "after 1920" both leave 1920 out.
-- **Who owns a work while a dealer has it?** The owner who passed it directly to the dealer. So
-  `Ada, until 1920; [Roux, 1920 to 1925]; Ben, 1925` is a contradiction: it leaves five years with no
-  owner, and the dealer can't fill them.
-- **Is the full stop in `Madame X. Ben Keel` a gap?** It can't be told from the one in
-  `John D. Keel`, so both are refused until the name is put in quotes. Initials and titles that begin
-  a name are taken as part of it, except for the anonymous X. So a name that's nothing else, such as
-  `"Mr. B."`, needs quotes, or a gap after it is read as part of a longer name.
+None.
 
 ## Rules that must always hold
 1. A gap is never presented as a direct transfer.
@@ -29,6 +18,14 @@ SPEC.md names the notation without defining it, so these are decisions for the g
 ## Other rules
 - A plain date allows any day of its year or month. Years run from 1000 to 2999, and months are
   English names in full.
+- "Around" is five of the date's smallest unit on each side, so around 1920 is 1915 to 1925, and
+  around June 1920 is January to November.
+- "Before 1920" and "after 1920" both leave 1920 out.
+- An owner goes on owning while a directly following dealer holds the work. So
+  `Ada, until 1920; [Roux, 1920 to 1925]; Ben, 1925` is a contradiction: it leaves five years with no
+  owner, and the dealer can't fill them.
+- A doubtful full stop is refused. The one in `Madame X. Ben Keel` can't be told from the one in
+  `John D. Keel`, so both names need quotes.
 - A direct transfer happens on one day. Everything before a gap ends by the time that anything after
   it begins. A line's final full stop is optional, and says nothing.
 - A dealer after a gap, or at the start of a line, held the work for an owner who isn't recorded.

@@ -52,7 +52,7 @@ These are all the abbreviations that are known, with capitals as shown.
 |-|-|
 | at the start of a name, alone or in a row | Mr. Mrs. Ms. Dr. Mme. Mlle. Prof. Rev. Capt. Col. Gen. Maj. Lt. Adm. Hon. Rt. Messrs. Wm. Thos. Geo. Chas. and any initial but the anonymous X. |
 | there, or at the start of a place | St. Mt. Ft. |
-| at the end of a name or a place | Co. Ltd. Inc. Jr. Sr. Bros. Esq. Bt. Cie. |
+| at the end of a name or a place, right before a mark (see below) | Co. Ltd. Inc. Jr. Sr. Bros. Esq. Bt. Cie. |
 | before a date | c. |
 
 Any word of a name or a place, listed or not, keeps its full stop if the very next character is a
@@ -83,6 +83,7 @@ may not be a gap, so the line is refused until the name is in quotes. There are 
 ## What's only tested
 - That narrowing is as tight as the records allow, and finds every contradiction between dates. It's
   compared with trying every history of a few events, and run on invented true histories.
+- That known abbreviations, and full stops right before a mark, make no owner and no gap.
 - That the new reader recovers whatever the Python module writes, and the module itself. What Python
   returns is checked against its types on every call.
 - Reading the catalogue, placing exhibitions that have no entry of their own, and all printing.
