@@ -20,11 +20,15 @@ pub data Order { first: Size, second: Size, rule: Rule }
 pub spec fn is_possible(days: [Int], written: [Range], orders: [Order]) -> Bool {
   days.size == written.size
     and (every event in 0..written.size { written[event].allows(days[event]) })
-    and every order in orders {
-      order.first < days.size
-        and order.second < days.size
-        and days[order.first] <= days[order.second]
-    }
+    and keeps_orders(days, orders)
+}
+
+pub spec fn keeps_orders(days: [Int], orders: [Order]) -> Bool {
+  every order in orders { is_no_later(order.first, order.second, days) }
+}
+
+pub spec fn is_no_later(first: Int, second: Int, days: [Int]) -> Bool {
+  0 <= first < days.size and 0 <= second < days.size and days[first] <= days[second]
 }
 
 type Side = earliest | latest
@@ -56,6 +60,12 @@ fn spread(written: [Range], orders: [Order], side: Side) -> List<Limit?> {
   claim every days: [Int] {
     if is_possible(days, written, orders) {
       every event, limit in result { is_met(limit, days[event], side) }
+    }
+  }
+
+  claim every days: [Int] {
+    if days.size == written.size and keeps_orders(days, orders) {
+      every event, limit in result { is_tied(limit, event, days, side) }
     }
   }
 
@@ -105,6 +115,16 @@ spec fn is_met(found: Limit?, day: Int, side: Side) -> Bool {
   }
 }
 
+// The limit's source is on that side of the event.
+spec fn is_tied(found: Limit?, event: Int, days: [Int], side: Side) -> Bool {
+  limit = found else return true
+  if side == :earliest {
+    is_no_later(limit.source, event, days)
+  } else {
+    is_no_later(event, limit.source, days)
+  }
+}
+
 // What's known of one event's date.
 pub data Finding {
   range: Range,
@@ -134,6 +154,14 @@ pub fn narrow(written: [Range], orders: [Order]) -> Narrowing {
 
   // **Every narrowed date names its evidence,** which is another event with that very limit.
   claim every event, finding in result.findings { names_evidence(finding, event, written) }
+
+  // **The orders tie the evidence to the date,** by way of undisputed events alone. These days
+  // needn't fit the written dates, so an event that just happens to have the same limit won't do.
+  claim every days: [Int] {
+    if days.size == written.size and keeps_undisputed_orders(days, orders, result.findings) {
+      every event, finding in result.findings { is_evidence_in_order(finding, event, days) }
+    }
+  }
 
   // **A disputed date is left as it's written, and narrows nothing.**
   claim every event, finding in result.findings {
@@ -218,4 +246,17 @@ pub spec fn names_evidence(finding: Finding, event: Int, written: [Range]) -> Bo
   }
 
   has_earliest and has_latest
+}
+
+pub spec fn is_evidence_in_order(finding: Finding, event: Int, days: [Int]) -> Bool {
+  (if finding.earliest_evidence is some(source) { is_no_later(source, event, days) })
+    and (if finding.latest_evidence is some(source) { is_no_later(event, source, days) })
+}
+
+spec fn keeps_undisputed_orders(days: [Int], orders: [Order], findings: [Finding]) -> Bool {
+  every order in orders {
+    findings[order.first].is_disputed
+      or findings[order.second].is_disputed
+      or is_no_later(order.first, order.second, days)
+  }
 }

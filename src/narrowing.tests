@@ -16,6 +16,11 @@ test "a limit that's no tighter than an event's own isn't evidence" {
     == [Finding { range }, Finding { range }]
 }
 
+test "an event with the same limit isn't evidence unless an order ties it to the date" {
+  written = [Range { earliest: 10 }, Range { earliest: 10 }, Range {}, Range { earliest: 10 }]
+  expect narrow(written, [in_order(1, 2), in_order(2, 3)]).findings[2].earliest_evidence == 1
+}
+
 test "dates that contradict each other are reported once, and narrow nothing" {
   written = [Range {}, Range { earliest: 30, latest: 40 }, Range {}, Range { latest: 29 }]
   orders = [in_order(0, 1), Order { first: 1, second: 2, rule: :holding }, in_order(2, 3)]
