@@ -69,13 +69,23 @@ fn spread(written: [Range], orders: [Order], side: Side) -> List<Limit?> {
     }
   }
 
+  claim every order in orders { is_carried(order, result, side) }
+
   var limits = List.filled_by(written.size, event => own_limit(written[event], event, side))
   var has_changed = true
   while has_changed {
+    invariant has_changed or every order in orders { is_carried(order, limits, side) }
+
     has_changed = false
 
     // Most orders are listed oldest first, so going the way that limits travel takes few rounds.
     for step in 0..orders.size {
+      invariant has_changed or every at, done in orders {
+        if (if side == :earliest { at < step } else { at >= orders.size - step }) {
+          is_carried(done, limits, side)
+        }
+      }
+
       order = orders[if side == :earliest { step } else { orders.size - 1 - step }]
       from = if side == :earliest { order.first } else { order.second }
       to = if side == :earliest { order.second } else { order.first }
@@ -124,6 +134,20 @@ spec fn is_tied(found: Limit?, event: Int, days: [Int], side: Side) -> Bool {
     is_no_later(event, limit.source, days)
   }
 }
+
+// The limit at the order's far end is at least as tight as the one at its near end.
+spec fn is_carried(order: Order, limits: [Limit?], side: Side) -> Bool {
+  if side == :earliest {
+    first_day(limits[order.first]?.day) <= first_day(limits[order.second]?.day)
+  } else {
+    last_day(limits[order.first]?.day) <= last_day(limits[order.second]?.day)
+  }
+}
+
+// An open end stands for a day that's beyond every date.
+pub spec fn first_day(earliest: Day?) -> Int { earliest else Int.min_value() }
+
+pub spec fn last_day(latest: Day?) -> Int { latest else Int.max_value() }
 
 // What's known of one event's date.
 pub data Finding {
@@ -180,11 +204,46 @@ pub fn narrow(written: [Range], orders: [Order]) -> Narrowing {
     }
   }
 
+  // **No contradiction is missed, and no range could be narrower.** If none is reported, every
+  // event can be on the first day of its range, and every event can be on the last.
+  claim if result.contradictions.is_empty() {
+    is_possible(first_days(result.findings), written, orders)
+      and is_possible(last_days(result.findings), written, orders)
+  }
+
+  // **A contradiction doesn't stop the other dates from being narrowed.**
+  claim keeps_undisputed_orders(first_days(result.findings), orders, result.findings)
+  claim keeps_undisputed_orders(last_days(result.findings), orders, result.findings)
+
+  // **A date is disputed only if a contradiction is reported,** and each one is real: the two
+  // dates are the wrong way round, the orders tie them together, and both are marked.
+  claim if result.contradictions.is_empty() {
+    every finding in result.findings { not finding.is_disputed }
+  }
+
+  claim every found in result.contradictions {
+    is_backward(found, written)
+      and result.findings[found.first].is_disputed
+      and result.findings[found.second].is_disputed
+  }
+
+  claim every days: [Int] {
+    if days.size == written.size and keeps_orders(days, orders) {
+      every found in result.contradictions { is_no_later(found.first, found.second, days) }
+    }
+  }
+
   all_earliest = spread(written, orders, :earliest)
   all_latest = spread(written, orders, :latest)
   disputed = List.filled_by(written.size, event => {
     ranges.is_crossed(all_earliest[event]?.day, all_latest[event]?.day)
   })
+
+  // The limits keep the orders, so whatever the orders imply is true of them.
+  spec lows = all_earliest.map(limit => first_day(limit?.day))
+  spec highs = all_latest.map(limit => last_day(limit?.day))
+  prove lows.size == written.size and keeps_orders(lows, orders)
+  prove highs.size == written.size and keeps_orders(highs, orders)
 
   trusted = orders.filter(order => not disputed[order.first] and not disputed[order.second])
   earliest = spread(written, trusted, :earliest)
@@ -205,6 +264,12 @@ fn contradictions_in(
   earliest: [Limit?],
   latest: [Limit?],
 ) -> List<Contradiction> {
+  claim every event, range in written {
+    if ranges.is_crossed(earliest[event]?.day, range.latest) { not result.is_empty() }
+  }
+
+  claim every pair in result { is_clash(pair, written, earliest, latest) }
+
   var found = List<Contradiction>()
   for event, range in written {
     if earliest[event] is some(limit) and ranges.is_crossed(limit.day, range.latest) {
@@ -224,6 +289,23 @@ fn contradictions_in(
   }
 
   found
+}
+
+// One of the two has a limit from the other, which leaves no room for its own written date.
+spec fn is_clash(
+  pair: Contradiction,
+  written: [Range],
+  earliest: [Limit?],
+  latest: [Limit?],
+) -> Bool {
+  (pair.second < written.size
+      and earliest[pair.second] is some(limit)
+      and limit.source == pair.first
+      and ranges.is_crossed(limit.day, written[pair.second].latest))
+    or (pair.first < written.size
+      and latest[pair.first] is some(limit)
+      and limit.source == pair.second
+      and ranges.is_crossed(written[pair.first].earliest, limit.day))
 }
 
 fn evidence_in(limit: Limit?, event: Size) -> Size? {
@@ -259,4 +341,18 @@ spec fn keeps_undisputed_orders(days: [Int], orders: [Order], findings: [Finding
       or findings[order.second].is_disputed
       or is_no_later(order.first, order.second, days)
   }
+}
+
+pub spec fn first_days(findings: [Finding]) -> [Int] {
+  findings.map(finding => first_day(finding.range.earliest))
+}
+
+pub spec fn last_days(findings: [Finding]) -> [Int] {
+  findings.map(finding => last_day(finding.range.latest))
+}
+
+pub spec fn is_backward(found: Contradiction, written: [Range]) -> Bool {
+  found.first < written.size
+    and found.second < written.size
+    and first_day(written[found.first].earliest) > last_day(written[found.second].latest)
 }
