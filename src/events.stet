@@ -4,7 +4,8 @@
 // and then the exhibitions'.
 import ./dates { Span }
 import ./entries { Entry }
-import ./narrowing { Order, Rule }
+import ./history
+import ./narrowing { Order, Rule, keeps_orders }
 import ./ranges { Range }
 
 pub fn start_of(span: Size) -> Size { 2 * span }
@@ -25,8 +26,45 @@ pub fn written_ranges(spans: [Span]) -> List<Range> {
 // What the punctuation and the brackets say about time. An owner's time covers that of the dealers
 // who come directly after them.
 pub fn line_orders(entries: [Entry]) -> List<Order> {
+  // **The orders say all that the line says about time, and no more.**
+  claim every days: [Int] {
+    if days.size >= 2 * entries.size {
+      keeps_orders(days, result) == history.fits_line(days, entries)
+    }
+  }
+
   var orders = List<Order>(), owner_since_gap: Size? = none
   for index, entry in entries {
+    invariant if owner_since_gap is some(owner) {
+      owner < index and entries[owner].role == :owner and every at in owner + 1..index {
+        entries[at].role == :dealer and entries[at].link == :direct
+      }
+    } else {
+      every at in 0..index {
+        entries[at].role == :dealer or history.has_gap_between(at, index - 1, entries)
+      }
+    }
+
+    invariant every days: [Int] {
+      if days.size >= 2 * entries.size and keeps_orders(days, orders) {
+        every done in 0..index {
+          history.ended(done, days) <= history.ended(owner_since_gap else (index - 1), days)
+        }
+      }
+    }
+
+    invariant every days: [Int] {
+      if days.size >= 2 * entries.size and keeps_orders(days, orders) {
+        every done in 0..index { history.fits_entry(done, days, entries) }
+      }
+    }
+
+    invariant every days: [Int] {
+      if days.size >= 2 * entries.size and history.fits_line(days, entries) {
+        keeps_orders(days, orders)
+      }
+    }
+
     start = start_of(index)
     if index > 0 and entry.link == :gap {
       last_to_end = owner_since_gap else (index - 1)
