@@ -85,11 +85,32 @@ fn Date.first_day(self, steps: Int) -> ranges.Day {
 fn Date.last_day(self, steps: Int) -> ranges.Day { @first_day(steps + 1) - 1 }
 
 pub fn Date.range(self) -> Range {
+  claim never panics
+
+  // **A date allows just the days that its words mean.**
+  claim every day: time.Date { result.allows(day.day_number()) == @means(day) }
+
   match @qualifier {
     :exact => Range { earliest: @first_day(0), latest: @last_day(0) }
     :before => Range { latest: @last_day(-1) }
     :after => Range { earliest: @first_day(1) }
     :around => Range { earliest: @first_day(-around_reach), latest: @last_day(around_reach) }
+  }
+}
+
+spec fn Date.means(self, day: time.Date) -> Bool {
+  units_later = match (@month, @day) {
+    (none, _) => day.year - @year
+    (some(month), none) => 12 * (day.year - @year) + day.month - month
+    (some(month), some(number)) =>
+      day.day_number() - time.Date { year: @year, month, day: number }.day_number()
+  }
+
+  match @qualifier {
+    :exact => units_later == 0
+    :before => units_later < 0
+    :after => units_later > 0
+    :around => -5 <= units_later <= 5
   }
 }
 

@@ -3,20 +3,60 @@ import unicode
 import ./catalogue { Exhibition }
 import ./entries { Entry }
 import ./events
-import ./narrowing { Order }
+import ./history
+import ./narrowing { Order, keeps_orders }
 
 // Only an exhibition with exactly one matching entry is evidence for a date.
 pub type Lender = unnamed | not_in_line | entry(Size) | several(Frozen<List<Size>>)
 
 pub fn find_lenders(entries: [Entry], exhibitions: [Exhibition]) -> List<Lender> {
+  // **A loan is tied to an entry exactly when that's the only one with the lender's name.**
+  claim result.size == exhibitions.size
+  claim every index, lender in result { is_lender_of(lender, exhibitions[index], entries) }
+
   var by_name = Map<Text, List<Size>>()
-  for index, entry in entries { by_name.get_or_insert(name_key(entry.name), []).push(index) }
+  for index, entry in entries {
+    invariant every done in 0..index { by_name.has(name_key(entries[done].name)) }
+    invariant every key, holders in by_name {
+      holders.size > 0 and lists_all_named(holders, key, entries, index)
+    }
+
+    by_name.get_or_insert(name_key(entry.name), []).push(index)
+  }
 
   lenders = Map.of(by_name.entry_list(), named => (named.key, lender_among(named.value)))
+  prove every key, _ in by_name { lenders.has(key) }
+  prove every key, lender in lenders { is_lender_named(lender, key, entries) }
   exhibitions.map(exhibition => {
     name = exhibition.lender else return Lender.unnamed
     lenders.get(name_key(name)) else Lender.not_in_line
   })
+}
+
+pub spec fn is_lender_of(lender: Lender, exhibition: Exhibition, entries: [Entry]) -> Bool {
+  name = exhibition.lender else return lender is :unnamed
+  is_lender_named(lender, name_key(name), entries)
+}
+
+spec fn is_lender_named(lender: Lender, key: Str, entries: [Entry]) -> Bool {
+  match lender {
+    :unnamed => false
+    :not_in_line => every entry in entries { name_key(entry.name) != key }
+    :entry(holder) => holder < entries.size
+      and every at, entry in entries { (name_key(entry.name) == key) == (at == holder) }
+    :several(holders) => holders.size > 1 and lists_all_named(holders, key, entries, entries.size)
+  }
+}
+
+// Of the first `count` entries, `holders` lists those with this name, in order, and no other.
+spec fn lists_all_named(holders: [Size], key: Str, entries: [Entry], count: Int) -> Bool {
+  (every holder in holders {
+    holder < count <= entries.size and name_key(entries[holder].name) == key
+  })
+    and (every at in 1..holders.size { holders[at - 1] < holders[at] })
+    and every at, entry in entries {
+      if at < count and name_key(entry.name) == key { holders.has(at) }
+    }
 }
 
 // The list is frozen so that all of one lender's exhibitions share it.
@@ -33,6 +73,13 @@ fn name_key(name: Str) -> Text {
 
 // The exhibitions' spans are numbered after the entries', from `first_span`.
 pub fn orders(lenders: [Lender], first_span: Size) -> List<Order> {
+  // **The orders say all that the loans say about time, and no more.**
+  claim every days: [Int] {
+    if days.size == 2 * (first_span + lenders.size) and are_in_line(lenders, first_span) {
+      keeps_orders(days, result) == fits_loans(days, lenders, first_span)
+    }
+  }
+
   var orders = List<Order>()
   for index, lender in lenders {
     opening = events.start_of(first_span + index)
@@ -45,4 +92,24 @@ pub fn orders(lenders: [Lender], first_span: Size) -> List<Order> {
   }
 
   orders
+}
+
+pub spec fn are_in_line(lenders: [Lender], entry_count: Int) -> Bool {
+  every lender in lenders {
+    if lender is :entry(holder) { holder < entry_count }
+  }
+}
+
+pub spec fn fits_loans(days: [Int], lenders: [Lender], first_span: Int) -> Bool {
+  every index, lender in lenders { fits_loan(days, lender, first_span + index) }
+}
+
+// An exhibition opens before it closes, and its lender had the work for the whole of it.
+pub spec fn fits_loan(days: [Int], lender: Lender, span: Int) -> Bool {
+  opened = history.began(span, days)
+  closed = history.ended(span, days)
+  opened <= closed
+    and if lender is :entry(holder) {
+      history.began(holder, days) <= opened and closed <= history.ended(holder, days)
+    }
 }
