@@ -17,6 +17,12 @@ pub fn span_of(event: Size) -> Size { event / 2 }
 pub fn is_start(event: Size) -> Bool { event % 2 == 0 }
 
 pub fn written_ranges(spans: [Span]) -> List<Range> {
+  claim result.size == 2 * spans.size
+  claim every index, span in spans {
+    result[2 * index] == dates.range_of(span.start)
+      and result[2 * index + 1] == dates.range_of(span.end)
+  }
+
   List.filled_by(2 * spans.size, event => {
     span = spans[span_of(event)]
     dates.range_of(if is_start(event) { span.start } else { span.end })

@@ -188,11 +188,7 @@ pub fn narrow(written: [Range], orders: [Order]) -> Narrowing {
   }
 
   // **A disputed date is left as it's written, and narrows nothing.**
-  claim every event, finding in result.findings {
-    (if finding.is_disputed { finding.range == written[event] })
-      and (if finding.earliest_evidence is some(source) { not result.findings[source].is_disputed })
-      and (if finding.latest_evidence is some(source) { not result.findings[source].is_disputed })
-  }
+  claim every event in 0..written.size { is_apart_from_disputes(event, result.findings, written) }
 
   // **No day that the records allow is ruled out,** and records that can all be true aren't
   // disputed.
@@ -328,6 +324,13 @@ pub spec fn names_evidence(finding: Finding, event: Int, written: [Range]) -> Bo
   }
 
   has_earliest and has_latest
+}
+
+pub spec fn is_apart_from_disputes(event: Int, findings: [Finding], written: [Range]) -> Bool {
+  finding = findings[event]
+  (if finding.is_disputed { finding.range == written[event] })
+    and (if finding.earliest_evidence is some(source) { not findings[source].is_disputed })
+    and (if finding.latest_evidence is some(source) { not findings[source].is_disputed })
 }
 
 pub spec fn is_evidence_in_order(finding: Finding, event: Int, days: [Int]) -> Bool {
