@@ -1,7 +1,9 @@
 // Works out which periods the line documents, and which it doesn't.
-import ./narrowing { Finding }
+import ./entries { Entry }
+import ./history
+import ./narrowing { Finding, first_day, last_day }
 import ./ranges { Range }
-import ./timeline { Stay }
+import ./timeline { Stay, entries_of, fits_stays }
 
 // Entries that are joined by direct transfers. Gaps lie between one run and the next.
 pub data Run {
@@ -46,6 +48,18 @@ pub fn period_between(start: Finding, end: Finding) -> Period? {
     }
   }
 
+  // Every day that has to be between them is called certain, and no other is called possible.
+  claim if result is some(period) {
+    every day: ranges.Day {
+      (if last_day(start.range.latest) < day < first_day(end.range.earliest) {
+        period.certain is some(certain) and certain.allows(day)
+      })
+        and (if period.possible.allows(day) {
+          first_day(start.range.earliest) <= day <= last_day(end.range.latest)
+        })
+    }
+  }
+
   if start.is_disputed or end.is_disputed { return none }
   possible = Range { earliest: start.range.earliest, latest: end.range.latest }
   Period { certain: days_between(start.range, end.range), possible }
@@ -61,28 +75,95 @@ fn days_between(start: Range, end: Range) -> Range? {
 pub data Gap { next: Size, period: Period? }
 
 pub fn gaps_of(stays: [Stay]) -> List<Gap> {
-  runs = runs_of(stays)
+  // **Each of the line's gaps is listed,** and measured between the right two dates.
+  claim every next in 1..stays.size {
+    if stays[next].entry.link == :gap {
+      any gap in result { gap.next == next }
+    }
+  }
+
+  claim every gap in result {
+    0 < gap.next < stays.size and stays[gap.next].entry.link == :gap and any last in 0..gap.next {
+      history.is_last_before(last, gap.next, entries_of(stays))
+        and gap.period == period_between(stays[last].end, stays[gap.next].start)
+    }
+  }
+
+  // **Nobody in the line had the work on a day that's called certainly undocumented,** and no day
+  // of the gap is left out of the possible ones.
+  claim every days: [Int] {
+    if fits_stays(days, stays) {
+      every gap in result { is_true_of(gap, days, stays) }
+    }
+  }
+
+  owners = previous_owners(stays)
   var gaps = List<Gap>()
-  for index in 1..runs.size {
-    next = runs[index].first
-    gaps.push(Gap {
-      next,
-      period: period_between(stays[runs[index - 1].closer].end, stays[next].start),
-    })
+  for next in 1..stays.size {
+    if stays[next].entry.link == :direct { continue }
+
+    // An owner's time covers that of the dealers who follow, so it ends last.
+    previous = next - 1
+    last = if stays[previous].entry.role == :owner {
+      previous
+    } else {
+      owners[previous] else previous
+    }
+
+    prove history.is_last_before(last, next, entries_of(stays))
+    gap = Gap { next, period: period_between(stays[last].end, stays[next].start) }
+    prove every days: [Int] {
+      if fits_stays(days, stays) { is_true_of(gap, days, stays) }
+    } by {
+      history.nobody_ends_later(days, entries_of(stays), last, next)
+      history.nobody_begins_sooner(days, entries_of(stays), next, stays.size)
+    }
+
+    gaps.push(gap)
   }
 
   gaps
 }
 
+spec fn is_true_of(gap: Gap, days: [Int], stays: [Stay]) -> Bool {
+  period = gap.period else return true
+  every day: Int {
+    (if period.certain is some(certain) and certain.allows(day) {
+      history.is_inside_gap(day, gap.next, days, stays.size)
+    }) and (if history.touches_gap(day, gap.next, days, stays.size) { period.possible.allows(day) })
+  }
+}
+
 // For each entry, the latest owner before it with no gap in between. For a dealer, that's whose
 // work it was.
 pub fn previous_owners(stays: [Stay]) -> List<Size?> {
+  // **An owner is named exactly when the work came from that owner, by way of dealers alone.**
+  claim result.size == stays.size
+  claim every index, found in result { is_previous_owner(found, index, entries_of(stays)) }
+
   var owners = List<Size?>(), owner: Size? = none
   for index, stay in stays {
-    if stay.arrival is :gap { owner = none }
+    invariant if owner is some(known) {
+      known < index and stays[known].entry.role == :owner and every at in known + 1..index {
+        stays[at].entry.role == :dealer and stays[at].entry.link == :direct
+      }
+    } else {
+      every at in 0..index {
+        stays[at].entry.role == :dealer or history.has_gap_between(at, index - 1, entries_of(stays))
+      }
+    }
+
+    if stay.entry.link == :gap { owner = none }
     owners.push(owner)
     if stay.entry.role == :owner { owner = index }
   }
 
   owners
+}
+
+spec fn is_previous_owner(found: Size?, index: Int, entries: [Entry]) -> Bool {
+  match found {
+    some(owner) => history.is_owner_before(owner, index, entries)
+    none => every earlier in 0..index { not history.is_owner_before(earlier, index, entries) }
+  }
 }

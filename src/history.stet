@@ -44,6 +44,29 @@ pub spec fn fits_pair(earlier: Int, later: Int, days: [Int], entries: [Entry]) -
   true
 }
 
+// Of the entries before `next`, this one's time ends last. It's the last owner since the previous
+// gap, or if there are only dealers, the last of those.
+pub spec fn is_last_before(last: Int, next: Int, entries: [Entry]) -> Bool {
+  if not (0 <= last < next <= entries.size) { return false }
+  if entries[last].role == :owner {
+    every at in last + 1..next { entries[at].role == :dealer and entries[at].link == :direct }
+  } else {
+    last == next - 1 and every earlier in 0..last { not is_owner_before(earlier, last, entries) }
+  }
+}
+
+// All the entries before `next` had ended before this day, and none of the others had begun.
+pub spec fn is_inside_gap(day: Int, next: Int, days: [Int], entry_count: Int) -> Bool {
+  (every earlier in 0..next { ended(earlier, days) < day })
+    and every later in next..entry_count { day < began(later, days) }
+}
+
+// The same, but the gap's first and last days count too.
+pub spec fn touches_gap(day: Int, next: Int, days: [Int], entry_count: Int) -> Bool {
+  (every earlier in 0..next { ended(earlier, days) <= day })
+    and every later in next..entry_count { day <= began(later, days) }
+}
+
 // Whatever else these rules say, they never give a work two owners at once.
 pub proof fn owners_never_overlap(days: [Int], entries: [Entry], earlier: Size, later: Size) {
   require fits_line(days, entries), earlier < later < entries.size
@@ -59,5 +82,45 @@ pub proof fn owners_never_overlap(days: [Int], entries: [Entry], earlier: Size, 
   } else {
     prove has_gap_between(earlier, later, entries) or is_owner_before(earlier, later, entries)
     prove fits_pair(earlier, later, days, entries)
+  }
+}
+
+// The latest owner that the work came from, if there is one.
+spec fn owner_before(later: Int, entries: [Entry]) -> Int? {
+  claim if result is some(owner) { is_owner_before(owner, later, entries) }
+  claim if result is none {
+    every earlier in 0..later { not is_owner_before(earlier, later, entries) }
+  }
+
+  if not (0 < later < entries.size) or entries[later].link == :gap { return none }
+  if entries[later - 1].role == :owner { later - 1 } else { owner_before(later - 1, entries) }
+}
+
+pub proof fn nobody_ends_later(days: [Int], entries: [Entry], last: Int, next: Int) {
+  require fits_line(days, entries), is_last_before(last, next, entries)
+
+  claim every earlier in 0..next { ended(earlier, days) <= ended(last, days) }
+
+  decreases next
+  prove every later in last + 1..next { fits_pair(last, later, days, entries) }
+
+  if last > 0 {
+    prove every earlier in 0..last { fits_pair(earlier, last, days, entries) }
+    if entries[last].link == :direct {
+      nobody_ends_later(days, entries, owner_before(last, entries) else (last - 1), last)
+    }
+  }
+}
+
+pub proof fn nobody_begins_sooner(days: [Int], entries: [Entry], next: Int, count: Int) {
+  require fits_line(days, entries), 0 <= next < count <= entries.size, entries[next].link == :gap
+
+  claim every later in next..count { began(next, days) <= began(later, days) }
+
+  decreases count
+
+  if count > next + 1 {
+    nobody_begins_sooner(days, entries, next, count - 1)
+    prove fits_pair(count - 2, count - 1, days, entries) and fits_entry(count - 2, days, entries)
   }
 }

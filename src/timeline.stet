@@ -86,6 +86,11 @@ pub fn build(entries: [Entry], exhibitions: [Exhibition]) -> Timeline {
     }
   }
 
+  // So what coverage.stet and sightings.stet prove is true of each such history.
+  claim every days: [Int] {
+    if result.is_possible(days, entries) { fits_stays(days, result.stays) }
+  }
+
   // **No contradiction is missed, and no range could be narrower.**
   claim if result.contradictions.is_empty() {
     result.is_possible(narrowing.first_days(result.findings()), entries)
@@ -114,6 +119,7 @@ pub fn build(entries: [Entry], exhibitions: [Exhibition]) -> Timeline {
   timeline = Timeline { stays, showings, contradictions: narrowed.contradictions }
   prove timeline.findings() == findings
   prove timeline.written() == written
+  prove entries_of(timeline.stays) == entries
   prove timeline.lenders() == lenders
   prove loans.are_in_line(lenders, entries.size)
   prove every days: [Int] {
@@ -176,4 +182,14 @@ pub spec fn Timeline.is_in_order(self, days: [Int], entries: [Entry]) -> Bool {
 // The days fit all that the records say.
 pub spec fn Timeline.is_possible(self, days: [Int], entries: [Entry]) -> Bool {
   @is_in_order(days, entries) and every event, range in @written() { range.allows(days[event]) }
+}
+
+pub spec fn entries_of(stays: [Stay]) -> [Entry] { stays.map(stay => stay.entry) }
+
+// The days fit the line's punctuation, and the dates that are shown for each entry.
+pub spec fn fits_stays(days: [Int], stays: [Stay]) -> Bool {
+  history.fits_line(days, entries_of(stays)) and every index, stay in stays {
+    stay.start.range.allows(history.began(index, days))
+      and stay.end.range.allows(history.ended(index, days))
+  }
 }
