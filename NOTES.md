@@ -40,6 +40,9 @@ None.
   certainly falls in a gap, which it never closes. It's a contradiction if its lender isn't in the
   line and the line has an owner for that time, or if it fits none of its lender's entries. Such a
   contradiction marks no date as disputed.
+- The line has an owner for an exhibition's time if the exhibition was certainly open on a day that
+  was certainly owned. A disputed date counts as it's written there. A semicolon that may be a gap
+  accounts for no time, so `Ada, 1900 to 1920; Ben, 1925` has no owner for 1922.
 - A line that can't be read is reported, and the other works are still printed. A mistake in the
   catalogue's own layout stops the run before anything is printed.
 - A date, a closing bracket and a closing quote aren't words of a name or a place, and keep no full

@@ -2,32 +2,48 @@
 import ./entries { Entry }
 import ./history
 import ./narrowing { Finding, first_day, last_day }
-import ./ranges { Range }
+import ./ranges { Day, Range }
 import ./timeline { Stay, entries_of, fits_stays }
 
-// Entries that are joined by direct transfers. Gaps lie between one run and the next.
-pub data Run {
-  first: Size,
-  first_owner: Size?,
+// An owner, and the entries that follow by direct transfers. A gap ends a run, and so does a
+// disputed semicolon, since that may be a gap.
+pub data Run { first_owner: Size, last_owner: Size, last: Size }
 
-  // The entry whose time ends last. That's the last owner if there is one, since an owner's time
-  // covers the dealers who follow.
-  closer: Size,
-}
-
+// Dealers who come before a run's first owner are in no run. The work then belongs to someone who
+// isn't named.
 pub fn runs_of(stays: [Stay]) -> List<Run> {
-  var runs = List<Run>()
+  var runs = List<Run>(), is_owned = false
   for index, stay in stays {
-    if stay.arrival is :first | :gap {
-      runs.push(Run { first: index, first_owner: none, closer: index })
+    if stay.arrival is not :direct { is_owned = false }
+    if stay.entry.role == :owner and not is_owned {
+      runs.push(Run { first_owner: index, last_owner: index, last: index })
+      is_owned = true
+    } else if is_owned {
+      edit run = runs[runs.size - 1]
+      run.last = index
+      if stay.entry.role == :owner { run.last_owner = index }
     }
-
-    edit run = runs[runs.size - 1]
-    if stay.entry.role == :owner and run.first_owner is none { run.first_owner = index }
-    if stay.entry.role == :owner or run.first_owner is none { run.closer = index }
   }
 
   runs
+}
+
+// The days on which, by the line, one of the run's owners certainly owned the work. A disputed date
+// at either end counts as it's written.
+pub fn owned_days(stays: [Stay], run: Run) -> Range? {
+  var began_by = stays[run.first_owner].start.range.latest
+  var lasted_until = stays[run.last_owner].end.range.earliest
+
+  // A disputed end isn't narrowed, so the dates inside the run may say more.
+  for stay in stays[run.first_owner..=run.last] {
+    for finding in [stay.start, stay.end] {
+      if finding.is_disputed { continue }
+      if finding.range.latest is some(day) { began_by = min(day, began_by else day) }
+      if finding.range.earliest is some(day) { lasted_until = max(day, lasted_until else day) }
+    }
+  }
+
+  days_between(began_by, lasted_until)
 }
 
 // The days between two events: those that are for certain, and all that may be.
@@ -50,7 +66,7 @@ pub fn period_between(start: Finding, end: Finding) -> Period? {
 
   // Every day that has to be between them is called certain, and no other is called possible.
   claim if result is some(period) {
-    every day: ranges.Day {
+    every day: Day {
       (if last_day(start.range.latest) < day < first_day(end.range.earliest) {
         period.certain is some(certain) and certain.allows(day)
       })
@@ -62,12 +78,12 @@ pub fn period_between(start: Finding, end: Finding) -> Period? {
 
   if start.is_disputed or end.is_disputed { return none }
   possible = Range { earliest: start.range.earliest, latest: end.range.latest }
-  Period { certain: days_between(start.range, end.range), possible }
+  Period { certain: days_between(start.range.latest, end.range.earliest), possible }
 }
 
-fn days_between(start: Range, end: Range) -> Range? {
-  after = try start.latest
-  before = try end.earliest
+fn days_between(start: Day?, end: Day?) -> Range? {
+  after = try start
+  before = try end
   if before - after < 2 { none } else { Range { earliest: after + 1, latest: before - 1 } }
 }
 

@@ -26,11 +26,9 @@ fn certain_gap(gap: coverage.Gap) -> Stretch? {
   Stretch { days: try (try gap.period).certain, meaning: :in_gap(gap.next) }
 }
 
-// Until a run's first owner, the work belongs to someone who isn't named, and could be any lender.
 fn certainly_owned(stays: [Stay], run: coverage.Run) -> Stretch? {
-  first = try run.first_owner
-  period = try coverage.period_between(stays[first].start, stays[run.closer].end)
-  Stretch { days: try period.certain, meaning: :lender_left_out(first, run.closer) }
+  days = try coverage.owned_days(stays, run)
+  Stretch { days, meaning: :lender_left_out(run.first_owner, run.last_owner) }
 }
 
 fn sighting_of(showing: Showing, stays: [Stay], gaps: [Stretch], owned: [Stretch]) -> Sighting? {

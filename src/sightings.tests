@@ -34,3 +34,21 @@ test "a lender with two entries has to fit one of them" {
 test "an exhibition that contradicts itself isn't placed" {
   expect sighting(history, "1945 to 1935", "Cy") is none
 }
+
+test "the line doesn't account for the time at a semicolon that may be a gap" {
+  line = "Ada, 1900 to 1920; Ben, 1925 to 1950."
+  expect sighting(line, "1922", "Cy") is none
+  expect sighting(line, "1910", "Cy") == :lender_left_out(0, 0)
+  expect sighting(line, "1940", "Cy") == :lender_left_out(1, 1)
+  expect sighting("Ada, 1900 to 1920; [Roux, 1920 to 1925]; Ben, 1925 to 1950.", "1922", "Cy")
+    is none
+}
+
+test "a dispute elsewhere doesn't hide that an owner had the work" {
+  expect sighting("Ada, 1900; Ben, 1910; Dee, 1950 to 1940.", "1905", "Cy")
+    == :lender_left_out(0, 1)
+  expect sighting("Dee, 1900 to 1890; Ada; Ben, 1910 to 1920.", "1915", "Cy")
+    == :lender_left_out(1, 2)
+  expect sighting("Dee, 1900 to 1890; Ada, until 1910; Ben, until 1920.", "1915", "Cy")
+    == :lender_left_out(1, 2)
+}
