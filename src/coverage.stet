@@ -12,8 +12,13 @@ pub data Run { first_owner: Size, last_owner: Size, last: Size }
 // Dealers who come before a run's first owner are in no run. The work then belongs to someone who
 // isn't named.
 pub fn runs_of(stays: [Stay]) -> List<Run> {
+  claim every run in result { is_run(run, stays) }
+
   var runs = List<Run>(), is_owned = false
   for index, stay in stays {
+    invariant every run in runs { is_run(run, stays) }
+    invariant if is_owned { runs.size > 0 and runs[runs.size - 1].last == index - 1 }
+
     if stay.arrival is not :direct { is_owned = false }
     if stay.entry.role == :owner and not is_owned {
       runs.push(Run { first_owner: index, last_owner: index, last: index })
@@ -28,14 +33,50 @@ pub fn runs_of(stays: [Stay]) -> List<Run> {
   runs
 }
 
+pub spec fn is_run(run: Run, stays: [Stay]) -> Bool {
+  are_joined_owners(run.first_owner, run.last_owner, stays)
+    and run.last_owner <= run.last < stays.size
+    and every at in run.last_owner + 1..=run.last {
+      stays[at].arrival is :direct and stays[at].entry.role == :dealer
+    }
+}
+
+// Both are owners, and there's no gap between them, or semicolon that may be one.
+pub spec fn are_joined_owners(first: Int, last: Int, stays: [Stay]) -> Bool {
+  0 <= first <= last < stays.size
+    and stays[first].entry.role == :owner
+    and stays[last].entry.role == :owner
+    and every at in first + 1..=last { stays[at].arrival is :direct }
+}
+
 // The days on which, by the line, one of the run's owners certainly owned the work. A disputed date
 // at either end counts as it's written.
 pub fn owned_days(stays: [Stay], run: Run) -> Range? {
+  claim every days: [Int] {
+    if is_run(run, stays) and fits_stays(days, stays) and result is some(owned) {
+      history.began(run.first_owner, days) < first_day(owned.earliest)
+        and last_day(owned.latest) < history.ended(run.last_owner, days)
+    }
+  }
+
+  prove every days: [Int] {
+    if is_run(run, stays) and fits_stays(days, stays) { is_within_run(days, run) }
+  } by {
+    owners_span_their_run(days, stays, run)
+  }
+
   var began_by = stays[run.first_owner].start.range.latest
   var lasted_until = stays[run.last_owner].end.range.earliest
 
   // A disputed end isn't narrowed, so the dates inside the run may say more.
   for stay in stays[run.first_owner..=run.last] {
+    invariant every days: [Int] {
+      if is_run(run, stays) and fits_stays(days, stays) {
+        history.began(run.first_owner, days) <= last_day(began_by)
+          and first_day(lasted_until) <= history.ended(run.last_owner, days)
+      }
+    }
+
     for finding in [stay.start, stay.end] {
       if finding.is_disputed { continue }
       if finding.range.latest is some(day) { began_by = min(day, began_by else day) }
@@ -44,6 +85,22 @@ pub fn owned_days(stays: [Stay], run: Run) -> Range? {
   }
 
   days_between(began_by, lasted_until)
+}
+
+spec fn is_within_run(days: [Int], run: Run) -> Bool {
+  every at in run.first_owner..=run.last {
+    history.began(run.first_owner, days) <= history.began(at, days) <= history.ended(at, days)
+      and history.ended(at, days) <= history.ended(run.last_owner, days)
+  }
+}
+
+proof fn owners_span_their_run(days: [Int], stays: [Stay], run: Run) {
+  require is_run(run, stays), fits_stays(days, stays)
+
+  claim is_within_run(days, run)
+
+  history.nobody_ends_later(days, entries_of(stays), run.last_owner, run.last + 1)
+  history.nobody_begins_sooner(days, entries_of(stays), run.first_owner, run.last + 1)
 }
 
 // The days between two events: those that are for certain, and all that may be.

@@ -113,7 +113,8 @@ pub proof fn nobody_ends_later(days: [Int], entries: [Entry], last: Int, next: I
 }
 
 pub proof fn nobody_begins_sooner(days: [Int], entries: [Entry], next: Int, count: Int) {
-  require fits_line(days, entries), 0 <= next < count <= entries.size, entries[next].link == :gap
+  require fits_line(days, entries), 0 <= next < count <= entries.size
+  require entries[next].link == :gap or entries[next].role == :owner
 
   claim every later in next..count { began(next, days) <= began(later, days) }
 

@@ -1,8 +1,9 @@
 // Sets the exhibitions that can't be tied to one entry against the finished timeline. They narrow
 // nothing, but one may be a lead for a gap, or may show that the line is wrong.
 import ./coverage
+import ./history
 import ./ranges { Range }
-import ./timeline { Showing, Stay, Timeline }
+import ./timeline { Showing, Stay, Timeline, fits_stays }
 
 pub type Sighting =
   | in_gap(next_entry: Size)
@@ -13,14 +14,102 @@ pub fn Sighting.is_contradiction(self) -> Bool { self is not :in_gap(_) }
 
 // Returns what there is to say about each exhibition, if anything.
 pub fn sightings_of(timeline: Timeline) -> List<Sighting?> {
+  claim result.size == timeline.showings.size
+
+  // **What's said fits the lender, and never takes a gap or a disputed semicolon for owned time.**
+  claim every index, found in result {
+    if found is some(sighting) { sighting.suits(timeline.showings[index], timeline.stays) }
+  }
+
+  // **What's said is true in every history that fits the dates.**
+  claim every days: [Int], opened: Int, closed: Int {
+    if fits_stays(days, timeline.stays) {
+      every index, found in result {
+        showing = timeline.showings[index]
+        if found is some(sighting) and could_be_open(showing, opened, closed) {
+          sighting.is_true(showing, opened, closed, days, timeline.stays.size)
+        }
+      }
+    }
+  }
+
   stays = timeline.stays
   gaps = coverage.gaps_of(stays).filter_map(gap => certain_gap(gap))
   owned = coverage.runs_of(stays).filter_map(run => certainly_owned(stays, run))
+  prove every stretch in gaps {
+    stretch.meaning is :in_gap(next) and is_gap_before(next, stays)
+  }
+
+  prove every stretch in owned {
+    stretch.meaning is :lender_left_out(first, last)
+      and coverage.are_joined_owners(first, last, stays)
+  }
+
+  prove every days: [Int] {
+    if fits_stays(days, stays) {
+      every stretch in gaps { stretch.is_true(days, stays.size) }
+    }
+  }
+
+  prove every days: [Int] {
+    if fits_stays(days, stays) {
+      every stretch in owned { stretch.is_true(days, stays.size) }
+    }
+  }
+
   timeline.showings.map(showing => sighting_of(showing, stays, gaps, owned))
+}
+
+spec fn Sighting.suits(self, showing: Showing, stays: [Stay]) -> Bool {
+  match self {
+    :in_gap(next) => showing.lender is :unnamed | :not_in_line and is_gap_before(next, stays)
+    :lender_left_out(first, last) =>
+      showing.lender is :not_in_line and coverage.are_joined_owners(first, last, stays)
+    :outside_lender_entries => showing.lender is :several(_)
+  }
+}
+
+spec fn is_gap_before(next: Int, stays: [Stay]) -> Bool {
+  0 < next < stays.size and stays[next].entry.link == :gap
+}
+
+spec fn could_be_open(showing: Showing, opened: Int, closed: Int) -> Bool {
+  opened <= closed and showing.opening.range.allows(opened) and showing.closing.range.allows(closed)
+}
+
+spec fn Sighting.is_true(
+  self,
+  showing: Showing,
+  opened: Int,
+  closed: Int,
+  days: [Int],
+  entry_count: Int,
+) -> Bool {
+  if self is not :outside_lender_entries {
+    return any day in opened..=closed { @is_true_on(day, days, entry_count) }
+  }
+
+  showing.lender is :several(holders) and every holder in holders {
+    opened < history.began(holder, days) or history.ended(holder, days) < closed
+  }
+}
+
+spec fn Sighting.is_true_on(self, day: Int, days: [Int], entry_count: Int) -> Bool {
+  match self {
+    :in_gap(next) => history.is_inside_gap(day, next, days, entry_count)
+    :lender_left_out(first, last) => history.began(first, days) < day < history.ended(last, days)
+    :outside_lender_entries => false
+  }
 }
 
 // Days that are known to be of one kind, and what an exhibition on one of them means.
 data Stretch { days: Range, meaning: Sighting }
+
+spec fn Stretch.is_true(self, days: [Int], entry_count: Int) -> Bool {
+  every day: Int {
+    if @days.allows(day) { @meaning.is_true_on(day, days, entry_count) }
+  }
+}
 
 fn certain_gap(gap: coverage.Gap) -> Stretch? {
   Stretch { days: try (try gap.period).certain, meaning: :in_gap(gap.next) }
@@ -51,6 +140,17 @@ fn may_cover(stay: Stay, showing: Showing) -> Bool {
 
 // Finds a stretch that the exhibition was certainly open in.
 fn meaning_among(stretches: [Stretch], showing: Showing) -> Sighting? {
+  claim if result is some(meaning) {
+    any stretch in stretches {
+      stretch.meaning == meaning and every opened: Int, closed: Int {
+        if could_be_open(showing, opened, closed) {
+          day = max(opened, stretch.days.earliest else opened)
+          day <= closed and stretch.days.allows(day)
+        }
+      }
+    }
+  }
+
   opened_by = try showing.opening.range.latest
   closed_from = try showing.closing.range.earliest
   stretches.first_where(stretch => {

@@ -186,10 +186,11 @@ pub spec fn Timeline.is_possible(self, days: [Int], entries: [Entry]) -> Bool {
 
 pub spec fn entries_of(stays: [Stay]) -> [Entry] { stays.map(stay => stay.entry) }
 
-// The days fit the line's punctuation, and the dates that are shown for each entry.
+// The days fit the line's punctuation, and all that's shown for each entry.
 pub spec fn fits_stays(days: [Int], stays: [Stay]) -> Bool {
   history.fits_line(days, entries_of(stays)) and every index, stay in stays {
-    stay.start.range.allows(history.began(index, days))
+    (if stay.arrival is :direct { stay.entry.link == :direct })
+      and stay.start.range.allows(history.began(index, days))
       and stay.end.range.allows(history.ended(index, days))
   }
 }
