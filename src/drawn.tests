@@ -1,0 +1,93 @@
+// Draws small works whose records overlap, tie and often contradict each other.
+import random
+import ./catalogue { Exhibition }
+import ./dates { Date, Qualifier, Span }
+import ./entries { Entry }
+import ./reader
+import ./timeline { Timeline }
+
+pub data Work { entries: List<Entry>, exhibitions: List<Exhibition> }
+
+// Some names repeat, and the last is never in the line.
+const names: List<Text> = ["Ada", "Ben", "Cy", "Dee", "Eve", "Flo", "Zed"]
+
+// Tests draw this many, which is enough to meet the rarest kind of exhibition several times.
+pub const count = 2000
+
+pub fn draw_work(seed: Size) -> Work {
+  var rng = random.new(u64(seed)), work = Work { entries: [], exhibitions: [] }
+  pace = 1 + rng.below(12)  // Entries are about this many years apart.
+  entry_count = 1 + rng.below(6)
+  for index in 0..entry_count {
+    work.entries.push(Entry {
+      name: names[rng.below(names.size - 1)],
+      place: if rng.below(4) == 0 { "Ghent" } else { "" },
+      role: if rng.below(3) == 0 { :dealer } else { :owner },
+      link: if index == 0 or rng.below(3) == 0 { :gap } else { :direct },
+      span: Span {
+        start: draw_date(edit rng, 1900 + pace * index),
+        end: draw_date(edit rng, 1900 + pace * (index + 1)),
+      },
+    })
+  }
+
+  for index in 0..rng.below(4) {
+    near = rng.below(entry_count)
+    year = 1900 + pace * near + rng.below(pace + 1)
+    var span = Span { start: draw_date(edit rng, year), end: draw_date(edit rng, year) }
+    if span == Span {} { span.start = Date { year } }
+
+    var exhibition = Exhibition { title: "Salon {index}", span }
+    match rng.below(5) {
+      0 => {}
+      1 | 2 => exhibition.lender = names[names.size - 1 - rng.below(2)]
+      else => exhibition.lender = work.entries[near].name
+    }
+
+    work.exhibitions.push(exhibition)
+  }
+
+  work
+}
+
+// A date that's true of this year, or now and then one that's far off. Half of them aren't written.
+fn draw_date(edit rng: random.Rng, near: Int) -> Date? {
+  if rng.below(2) == 0 { return none }
+  qualifier = Qualifier.all[rng.below(4)]
+  offset = match qualifier {
+    :exact => 0
+    :before => 1 + rng.below(3)
+    :after => -1 - rng.below(3)
+    :around => rng.below(5) - 2
+  }
+
+  year = near + offset + if rng.below(12) == 0 { rng.below(41) - 20 } else { 0 }
+  month = [1, 2, 6, 12][rng.below(4)]
+  match rng.below(6) {
+    0 => Date { qualifier, year, month }
+    1 => Date { qualifier, year, month, day: [1, 2, 27, 28][rng.below(4)] }
+    else => Date { qualifier, year }
+  }
+}
+
+// Writes the work as a catalogue, and has the program read that.
+pub fn Work.timeline(self) -> Timeline {
+  var text = "work: Pears\nline: "
+  for index, entry in @entries {
+    if index > 0 {
+      text.add(if entry.link == :direct { "; " } else { ". " })
+    }
+
+    var fields = copy entry.name
+    if not entry.place.is_empty() { fields.add(", {entry.place}") }
+    if entry.span != Span {} { fields.add(", {entry.span.describe()}") }
+    text.add(if entry.role == :dealer { "[{fields}]" } else { fields })
+  }
+
+  for shown in @exhibitions {
+    text.add("\nexhibition: {shown.span.describe()} | {shown.title} | {shown.lender else ""}")
+  }
+
+  work = catalogue.read(text).remove(0)
+  timeline.build(reader.read_line(work.line), work.exhibitions)
+}
