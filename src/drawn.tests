@@ -2,7 +2,7 @@
 import random
 import ./catalogue { Exhibition }
 import ./dates { Date, Qualifier, Span }
-import ./entries { Entry }
+import ./entries { Entry, Link }
 import ./reader
 import ./timeline { Timeline }
 
@@ -11,29 +11,31 @@ pub data Work { entries: List<Entry>, exhibitions: List<Exhibition> }
 // Some names repeat, and the last is never in the line.
 const names: List<Text> = ["Ada", "Ben", "Cy", "Dee", "Eve", "Flo", "Zed"]
 
-// Tests draw this many, which is enough to meet the rarest kind of exhibition several times.
-pub const count = 2000
+// Tests draw this many, and page.tests checks that they have every kind of line.
+pub const count = 5000
 
 pub fn draw_work(seed: Size) -> Work {
   var rng = random.new(u64(seed)), work = Work { entries: [], exhibitions: [] }
-  pace = 1 + rng.below(12)  // Entries are about this many years apart.
-  entry_count = 1 + rng.below(6)
-  for index in 0..entry_count {
+  pace = 1 + rng.below(12)  // Each entry lasts about this many years.
+  var starts = List<Int>(), now = 1900
+  for index in 0..=rng.below(6) {
+    link: Link = if index == 0 or rng.below(3) == 0 { :gap } else { :direct }
+    if link == :gap { now += pace * rng.below(3) }
+    starts.push(now)
     work.entries.push(Entry {
       name: names[rng.below(names.size - 1)],
       place: if rng.below(4) == 0 { "Ghent" } else { "" },
       role: if rng.below(3) == 0 { :dealer } else { :owner },
-      link: if index == 0 or rng.below(3) == 0 { :gap } else { :direct },
-      span: Span {
-        start: draw_date(edit rng, 1900 + pace * index),
-        end: draw_date(edit rng, 1900 + pace * (index + 1)),
-      },
+      link,
+      span: Span { start: draw_date(edit rng, now), end: draw_date(edit rng, now + pace) },
     })
+
+    now += pace
   }
 
   for index in 0..rng.below(4) {
-    near = rng.below(entry_count)
-    year = 1900 + pace * near + rng.below(pace + 1)
+    near = rng.below(starts.size)
+    year = starts[near] + rng.below(pace + 1) - if rng.below(4) == 0 { pace } else { 0 }
     var span = Span { start: draw_date(edit rng, year), end: draw_date(edit rng, year) }
     if span == Span {} { span.start = Date { year } }
 

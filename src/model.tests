@@ -10,6 +10,11 @@ pub const far = 10_000_000
 
 pub data Days { first: Int, last: Int }
 
+pub fn Days.of(date: Date?) -> Days {
+  range = dates.range_of(date)
+  Days { first: range.earliest else -far, last: range.latest else far }
+}
+
 // Entry 0 has events 0 and 1, and so on. The exhibitions come after the entries.
 pub data Event { date: Date?, written: Days, known: Days, is_disputed: Bool }
 
@@ -24,11 +29,7 @@ pub data Model {
 pub fn Model.of(work: Work) -> Model {
   spans = work.entries.map(entry => entry.span) + work.exhibitions.map(shown => shown.span)
   written_dates = spans.flat_map(span => [span.start, span.end])
-  written = written_dates.map(date => {
-    range = dates.range_of(date)
-    Days { first: range.earliest else -far, last: range.latest else far }
-  })
-
+  written = written_dates.map(date => Days.of(date))
   steps = steps_of(work)
   all_ties = ties_of(steps, written.size)
   disputed = List.filled_by(written.size, event => {
