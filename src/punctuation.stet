@@ -22,10 +22,17 @@ type Position = entry_start | name_start | place_start | inside
 // Returns where each entry ends: at its separator, or for the last one, at the end of the text. The
 // text is a line without its final full stop.
 pub fn entry_ends(text: Str) -> List<Size> {
+  // **No separator is missed,** and none is made up.
+  claim if succeeds { result == separators(text) + [text.size] }
+
   var ends = List<Size>(), is_quoted = false
 
   var words_start: Size = 0, position = Position.entry_start
   for at, byte in text.bytes {
+    invariant is_quoted == is_in_quotes(text, at)
+    invariant words_start == after_last_mark(text, at)
+    invariant ends == range_list(0, at).filter(done => is_separator(text, done))
+
     if byte == '"' { is_quoted = not is_quoted }
     if is_quoted or byte is not (';' | ',' | '.') { continue }
 
@@ -43,8 +50,40 @@ pub fn entry_ends(text: Str) -> List<Size> {
   ends
 }
 
+pub spec fn separators(text: Str) -> [Int] {
+  range_list(0, text.size).filter(at => is_separator(text, at))
+}
+
+// Outside quotes, that's every semicolon, and every full stop that doesn't belong to its word.
+pub spec fn is_separator(text: Str, at: Int) -> Bool {
+  if not is_mark(text, at) { return false }
+  text[at] == ';'
+    or (text[at] == '.' and not keeps_stop(text[after_last_mark(text, at)..at], text[at + 1..]))
+}
+
+spec fn keeps_stop(before: Str, after: Str) -> Bool {
+  word = split_last_word(before).1
+  is_listed = word == "c" or titles.has(word) or place_titles.has(word) or suffixes.has(word)
+  is_before_mark = after.is_empty() or after[0] is ',' | ';' | '.' | ']' | ')'
+  is_listed or is_initial(word) or (is_before_mark and is_name_word(word))
+}
+
+spec fn is_mark(text: Str, at: Int) -> Bool {
+  0 <= at < text.size and text[at] is ';' | ',' | '.' and not is_in_quotes(text, at)
+}
+
+spec fn is_in_quotes(text: Str, at: Int) -> Bool { text.bytes[..at].count_of('"') % 2 == 1 }
+
+spec fn after_last_mark(text: Str, at: Int) -> Int {
+  claim result == 0 or (0 < result <= at and is_mark(text, result - 1))
+
+  if at <= 0 { 0 } else if is_mark(text, at - 1) { at } else { after_last_mark(text, at - 1) }
+}
+
 // `before` is the text since the previous mark, which left the reader at `position`.
 fn after_stop(before: Str, after: Str, position: Position) -> Position {
+  claim if succeeds { (result == :entry_start) == not keeps_stop(before, after) }
+
   (others, word) = split_last_word(before)
   if word == "c" { return :inside }  // This is "circa", as in "c. 1920".
 

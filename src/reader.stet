@@ -26,12 +26,27 @@ pub fn Refusal.explain(self) -> Text {
 }
 
 pub fn read_line(line: Str) -> List<Entry> {
+  // **Each separator in the line begins one entry.** That's direct if the separator is a semicolon,
+  // and an owner if there's no bracket before the next separator.
+  claim if succeeds {
+    body = unicode.trim(line).trim_suffix(".")
+    are_read_from(result, body.bytes, punctuation.separators(body) + [body.size])
+  }
+
   text = unicode.trim(line).trim_suffix(".")
   ends = punctuation.entry_ends(text) catch e { fail Refusal.doubtful_stop(e.word) }
   read_entries(text, ends)
 }
 
-spec fn start_of(ends: [Size], index: Int) -> Int {
+spec fn are_read_from(found: [Entry], text: [u8], ends: [Int]) -> Bool {
+  found.size == ends.size and every index, entry in found {
+    0 <= start_of(ends, index) <= ends[index] <= text.size
+      and (entry.link == :direct) == (index > 0 and text[ends[index - 1]] == ';')
+      and (entry.role == :owner) == not has_bracket(text[start_of(ends, index)..ends[index]])
+  }
+}
+
+spec fn start_of(ends: [Int], index: Int) -> Int {
   if index == 0 { 0 } else { ends[index - 1] + 1 }
 }
 
