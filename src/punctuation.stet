@@ -25,12 +25,18 @@ pub fn entry_ends(text: Str) -> List<Size> {
   // **No separator is missed,** and none is made up.
   claim if succeeds { result == separators(text) + [text.size] }
 
+  // **A full stop that may be a gap is refused,** and nothing else is.
+  claim fails == any at in 0..text.size { is_doubtful(text, at) }
+
   var ends = List<Size>(), is_quoted = false
 
   var words_start: Size = 0, position = Position.entry_start
   for at, byte in text.bytes {
     invariant is_quoted == is_in_quotes(text, at)
     invariant words_start == after_last_mark(text, at)
+    invariant (position is :entry_start | :name_start) == begins_name(text, words_start)
+    invariant (position == :place_start) == (words_start > 0 and text[words_start - 1] == ',')
+    invariant every done in 0..at { not is_doubtful(text, done) }
     invariant ends == range_list(0, at).filter(done => is_separator(text, done))
 
     if byte == '"' { is_quoted = not is_quoted }
@@ -48,36 +54,6 @@ pub fn entry_ends(text: Str) -> List<Size> {
 
   ends.push(text.size)
   ends
-}
-
-pub spec fn separators(text: Str) -> [Int] {
-  range_list(0, text.size).filter(at => is_separator(text, at))
-}
-
-// Outside quotes, that's every semicolon, and every full stop that doesn't belong to its word.
-pub spec fn is_separator(text: Str, at: Int) -> Bool {
-  if not is_mark(text, at) { return false }
-  text[at] == ';'
-    or (text[at] == '.' and not keeps_stop(text[after_last_mark(text, at)..at], text[at + 1..]))
-}
-
-spec fn keeps_stop(before: Str, after: Str) -> Bool {
-  word = split_last_word(before).1
-  is_listed = word == "c" or titles.has(word) or place_titles.has(word) or suffixes.has(word)
-  is_before_mark = after.is_empty() or after[0] is ',' | ';' | '.' | ']' | ')'
-  is_listed or is_initial(word) or (is_before_mark and is_name_word(word))
-}
-
-spec fn is_mark(text: Str, at: Int) -> Bool {
-  0 <= at < text.size and text[at] is ';' | ',' | '.' and not is_in_quotes(text, at)
-}
-
-spec fn is_in_quotes(text: Str, at: Int) -> Bool { text.bytes[..at].count_of('"') % 2 == 1 }
-
-spec fn after_last_mark(text: Str, at: Int) -> Int {
-  claim result == 0 or (0 < result <= at and is_mark(text, result - 1))
-
-  if at <= 0 { 0 } else if is_mark(text, at - 1) { at } else { after_last_mark(text, at - 1) }
 }
 
 // `before` is the text since the previous mark, which left the reader at `position`.
@@ -136,4 +112,77 @@ pub fn is_plain_char(char: Char) -> Bool {
     or unicode.category(char).label.starts_with("M")  // This is an accent typed by itself.
     or char.is_space()
     or char is '.' | '\'' | '’' | '-' | '&'
+}
+
+// The rest is for claims. It says what each mark means by the text around it, as README.md does.
+pub spec fn separators(text: Str) -> [Int] {
+  range_list(0, text.size).filter(at => is_separator(text, at))
+}
+
+// Outside quotes, that's every semicolon, and every full stop that doesn't belong to its word.
+pub spec fn is_separator(text: Str, at: Int) -> Bool {
+  if not is_mark(text, at) { return false }
+  text[at] == ';'
+    or (text[at] == '.' and not keeps_stop(text[after_last_mark(text, at)..at], text[at + 1..]))
+}
+
+spec fn keeps_stop(before: Str, after: Str) -> Bool {
+  word = split_last_word(before).1
+  keeps_stop_anywhere(before, after) or is_title_or_initial(word) or suffixes.has(word)
+}
+
+// An abbreviation's full stop, in a place where the entry could also have ended.
+spec fn is_doubtful(text: Str, at: Int) -> Bool {
+  if not is_mark(text, at) or text[at] != '.' or is_separator(text, at) { return false }
+  start = after_last_mark(text, at)
+  before = text[start..at]
+  after = text[at + 1..]
+  word = split_last_word(before).1
+  not (keeps_stop_anywhere(before, after)
+    or (is_leading(before) and is_title_or_initial(word) and begins_name(text, start))
+    or (is_leading(before) and place_titles.has(word) and start > 0 and text[start - 1] == ',')
+    or (is_initial(word) and is_initial(after.cut('.').0)))
+}
+
+// Since the entry began, there have been only titles and initials.
+spec fn begins_name(text: Str, start: Int) -> Bool {
+  decreases start
+
+  at = start - 1
+  if start <= 0 or is_separator(text, at) { return true }
+  if not is_mark(text, at) or text[at] != '.' { return false }
+  before = text[after_last_mark(text, at)..at]
+  not keeps_stop_anywhere(before, text[start..])
+    and is_leading(before)
+    and is_title_or_initial(split_last_word(before).1)
+    and begins_name(text, after_last_mark(text, at))
+}
+
+// This is "c.", or a word whose full stop has a mark right after it.
+spec fn keeps_stop_anywhere(before: Str, after: Str) -> Bool {
+  word = split_last_word(before).1
+  is_before_mark = after.is_empty() or after[0] is ',' | ';' | '.' | ']' | ')'
+  word == "c" or (is_before_mark and is_name_word(word))
+}
+
+spec fn is_title_or_initial(word: Str) -> Bool {
+  is_initial(word) or titles.has(word) or place_titles.has(word)
+}
+
+// The word is the first since the previous mark, and isn't the anonymous X.
+spec fn is_leading(before: Str) -> Bool {
+  (others, word) = split_last_word(before)
+  others.chars.all(is_word_break) and word != "X"
+}
+
+spec fn is_mark(text: Str, at: Int) -> Bool {
+  0 <= at < text.size and text[at] is ';' | ',' | '.' and not is_in_quotes(text, at)
+}
+
+spec fn is_in_quotes(text: Str, at: Int) -> Bool { text.bytes[..at].count_of('"') % 2 == 1 }
+
+spec fn after_last_mark(text: Str, at: Int) -> Int {
+  claim result == 0 or (0 < result <= at and is_mark(text, result - 1))
+
+  if at <= 0 { 0 } else if is_mark(text, at - 1) { at } else { after_last_mark(text, at - 1) }
 }
