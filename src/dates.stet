@@ -25,7 +25,14 @@ fn is_real(year: Year, month: time.Month?, day: time.Day?) -> Bool {
 
 // Reads "DATE", "DATE to DATE" or "until DATE".
 pub fn read_span(text: Str) -> Span? {
+  claim if result is not none { not text.has(';') }
+
   words = text.words().list()
+  proof semicolon_is_in_a_word(text.bytes)
+  prove if text.has(';') {
+    any word in words { word.has(';') }
+  }
+
   if words.first() == "until" { return Span { end: try read_date(words[1..]) } }
   to = words.find("to") else return Span { start: try read_date(words) }
   Span { start: try read_date(words[..to]), end: try read_date(words[to + 1..]) }
@@ -36,6 +43,12 @@ pub fn begins_like_date(text: Str) -> Bool {
   text.words().first() is some(word) and (word == "until" or qualifier_for(word) != :exact)
 }
 
+proof fn semicolon_is_in_a_word(text: [u8]) {
+  claim if text.has(';') {
+    any word in text.word_list() { word.has(';') }
+  }
+}
+
 table qualifier_for(word: Str) -> Qualifier {
   "before"         => :before
   "after"          => :after
@@ -44,6 +57,10 @@ table qualifier_for(word: Str) -> Qualifier {
 }
 
 fn read_date(words: [Str]) -> Date? {
+  claim if result is not none {
+    every word in words { not word.has(';') }
+  }
+
   qualifier = qualifier_for(try words.first())
   match if qualifier == :exact { words } else { words[1..] } {
     [year] => Date { qualifier, year: try read_year(year) }

@@ -33,6 +33,14 @@ pub fn read_line(line: Str) -> List<Entry> {
     are_read_from(result, body.bytes, punctuation.separators(body) + [body.size])
   }
 
+  // **No semicolon is swallowed,** even by quotes.
+  claim if succeeds {
+    body = unicode.trim(line).trim_suffix(".")
+    every at, byte in body.bytes {
+      if byte == ';' { punctuation.is_separator(body, at) }
+    }
+  }
+
   text = unicode.trim(line).trim_suffix(".")
   ends = punctuation.entry_ends(text) catch e { fail Refusal.doubtful_stop(e.word) }
   read_entries(text, ends)
@@ -72,6 +80,12 @@ fn read_entries(text: Str, ends: [Size]) -> List<Entry> {
     }
   }
 
+  claim if succeeds {
+    every at, byte in text.bytes {
+      if byte == ';' and ends.size > 0 and at < ends[ends.size - 1] { ends.has(at) }
+    }
+  }
+
   var found = List<Entry>()
   for index, end in ends {
     start = if index == 0 { 0 } else { ends[index - 1] + 1 }
@@ -85,6 +99,7 @@ fn read_entries(text: Str, ends: [Size]) -> List<Entry> {
 fn read_entry(text: Str, link: Link) -> Entry {
   claim if succeeds { result.link == link }
   claim if succeeds { (result.role == :owner) == not has_bracket(text.bytes) }
+  claim if succeeds { not text.has(';') }
 
   role: Role = if text.bytes.any(is_bracket) { :dealer } else { :owner }
   var fields = split_fields(if role == :dealer { inside_brackets(text) } else { text })
@@ -103,6 +118,8 @@ fn read_entry(text: Str, link: Link) -> Entry {
 fn is_bracket(byte: u8) -> Bool { byte is '[' | ']' | '(' | ')' }
 
 fn inside_brackets(text: Str) -> Str {
+  claim if succeeds and text.has(';') { result.has(';') }
+
   entry = unicode.trim(text)
   is_enclosed = (entry.starts_with("[") and entry.ends_with("]"))
     or (entry.starts_with("(") and entry.ends_with(")"))
@@ -112,6 +129,11 @@ fn inside_brackets(text: Str) -> Str {
 
 // Splits at the commas that are outside quotes.
 fn split_fields(text: Str) -> List<Str> {
+  claim result.size > 0
+  claim if text.has(';') {
+    any field in result { field.has(';') }
+  }
+
   var fields = List<Str>(), start = 0, is_quoted = false
   for at, byte in text.bytes {
     if byte == '"' { is_quoted = not is_quoted }
@@ -131,6 +153,8 @@ fn looks_like_dates(field: Str) -> Bool {
 
 // Reads a name or a place.
 fn read_words(untrimmed: Str) -> Str {
+  claim if succeeds { not untrimmed.has(';') }
+
   field = unicode.trim(untrimmed)
   quoted = between_quotes(field)
   words = quoted else field
@@ -150,5 +174,21 @@ fn between_quotes(field: Str) -> Str? { (try field.strip_prefix("\"")).strip_suf
 
 // Plain words can't be a misplaced date or a mistyped mark.
 fn is_plain(words: Str) -> Bool {
+  claim if result { not words.has(';') }
+
+  prove not punctuation.is_plain_char(';')
+  proof semicolon_is_a_char(words)
   words.chars.all(punctuation.is_plain_char) and not dates.begins_like_date(words)
+}
+
+proof fn semicolon_is_a_char(text: Str) {
+  claim if text.has(';') {
+    any char in text.chars { char == ';' }
+  }
+
+  if text.bytes.find(';') is some(at) {
+    utf8_chars_cut(text.bytes, at)
+    prove utf8_chars(text.bytes[at..])[0] == ';'
+    prove utf8_chars(text.bytes)[utf8_chars(text.bytes[..at]).size] == ';'
+  }
 }
