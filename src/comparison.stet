@@ -9,6 +9,13 @@ pub data Comparison { lines: List<Text>, is_same: Bool }
 type Reading = read(List<Entry>) | refused(Text)
 
 pub fn compare(line: Str) -> Comparison {
+  // **A line is called the same only if both readers accept it, and find the same entries.**
+  claim if result.is_same {
+    any OldModule.split_line(asked) returned found {
+      asked == line and reader.read_line(line) returns entries and entries == found
+    }
+  }
+
   old_reading = read_with_old(line)
   new_reading = read_with_new(line)
   (:read(old_entries), :read(new_entries)) = (old_reading, new_reading) else {

@@ -51,3 +51,22 @@ test "a rewritten line that changes the entries isn't offered" {
 }
 
 test "any text can be compared" (line: Text) { expect not compare(line).lines.is_empty() }
+
+test "a difference in any one part of an entry is shown" {
+  read = reader.read_line("Ada, Ghent, 1900 to 1910; Ben.")
+  changed = reader.read_line(
+    each(
+      "Eda, Ghent, 1900 to 1910; Ben.",
+      "Ada, 1900 to 1910; Ben.",
+      "[Ada, Ghent, 1900 to 1910]; Ben.",
+      "Ada, Ghent, 1900 to 1910. Ben.",
+      "Ada, Ghent, around 1900 to 1910; Ben.",
+      "Ada, Ghent, 1900 to May 1910; Ben.",
+    )
+  )
+
+  OldModule.split_line.answer_next(changed)
+  comparison = compare(OldModule.write_line(read))
+  expect not comparison.is_same
+  expect comparison.lines[1].trim_prefix("  old: ") != comparison.lines[2].trim_prefix("  new: ")
+}
