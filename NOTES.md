@@ -51,6 +51,7 @@ None.
 - No name or place can hold a semicolon, a bracket or a double quote, even inside quotes.
 - The old reader doesn't learn new abbreviations, so the comparison shows where it takes a title for
   an owner. The writer quotes a name or a place that ends in any that either reader knows.
+- The writer refuses a date that wouldn't be read back, such as the year 999 or a day with no month.
 - The comparison goes by position. Where the readers differ and both accept the line, it offers the
   line as Python would write the new reader's entries, if both then read that the same.
 - Control characters in a catalogue are printed as U+FFFD.

@@ -93,8 +93,11 @@ def _write_words(words):
 
 
 def _write_date(date):
-    parts = [date.qualifier, date.day, date.month and MONTHS[date.month - 1], date.year]
-    return " ".join(str(part) for part in parts if part)
+    month = MONTHS[date.month - 1] if date.month in range(1, 13) else None
+    text = " ".join(str(part) for part in [date.qualifier, date.day, month, date.year] if part)
+    if _read_date(text) != date:
+        raise LineError(f"can't write {date!r} in a line")
+    return text
 
 
 def split_line(line):

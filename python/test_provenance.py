@@ -43,3 +43,20 @@ class ProvenanceTest(unittest.TestCase):
     def test_refuses_to_write(self):
         for entries in [[], [Entry("")], [Entry("[Ada]")], [Entry("Ada", is_direct=True)]]:
             self.assertRaises(LineError, write_line, entries)
+
+    def test_refuses_to_write_a_date_that_would_not_be_read_back(self):
+        for date in [
+            Date(999),
+            Date(3000),
+            Date(1900, 0),
+            Date(1900, -1),
+            Date(1900, 13),
+            Date(1900, 2, 29),
+            Date(1900, 5, 0),
+            Date(1900, day=5),
+            Date(1900, qualifier="about"),
+            Date(1900, qualifier="until"),
+        ]:
+            with self.subTest(date):
+                self.assertRaises(LineError, write_line, [Entry("Ada", start=date)])
+                self.assertRaises(LineError, write_line, [Entry("Ada", end=date)])

@@ -67,3 +67,19 @@ test "a gap after two letters that print as one is read back" {
   written = [Entry { name: "A\u{e33}" }, Entry { name: "Ben" }]
   expect reader.read_line(OldModule.write_line(written)) == written
 }
+
+// The two readers and the writer each have their own idea of a letter, a capital and a space.
+test "both readers recover a name or a place with any character that Python writes" {
+  var written = List<Entry>()
+  first = 4096 * each(0..32)  // Past these, every letter is an ideograph.
+  for code in first..first + 4096 {
+    char = Char.of(u32(code)) else continue
+    if char is ';' | '"' | '(' | ')' | '[' | ']' | '\r' | '\n' { continue }
+    written.push(Entry { name: "{char}a", place: "a {char}" })
+    written.push(Entry { name: "a-{char}" })
+  }
+
+  line = OldModule.write_line(written)
+  expect reader.read_line(line) == written
+  expect OldModule.split_line(line) == written
+}
