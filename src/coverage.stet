@@ -16,7 +16,6 @@ pub fn runs_of(stays: [Stay]) -> List<Run> {
 
   var runs = List<Run>(), is_owned = false
   for index, stay in stays {
-    invariant every run in runs { is_run(run, stays) }
     invariant if is_owned { runs.size > 0 and runs[runs.size - 1].last == index - 1 }
 
     if stay.arrival is not :direct { is_owned = false }
@@ -99,8 +98,9 @@ proof fn owners_span_their_run(days: [Int], stays: [Stay], run: Run) {
 
   claim is_within_run(days, run)
 
-  history.nobody_ends_later(days, entries_of(stays), run.last_owner, run.last + 1)
+  // The first owner begins first, and the last owner ends last.
   history.nobody_begins_sooner(days, entries_of(stays), run.first_owner, run.last + 1)
+  history.nobody_ends_later(days, entries_of(stays), run.last_owner, run.last + 1)
 }
 
 // The days between two events: those that are for certain, and all that may be.

@@ -29,9 +29,6 @@ pub fn read_span(text: Str) -> Span? {
 
   words = text.words().list()
   proof semicolon_is_in_a_word(text.bytes)
-  prove if text.has(';') {
-    any word in words { word.has(';') }
-  }
 
   if words.first() == "until" { return Span { end: try read_date(words[1..]) } }
   to = words.find("to") else return Span { start: try read_date(words) }

@@ -79,9 +79,6 @@ pub proof fn owners_never_overlap(days: [Int], entries: [Entry], earlier: Size, 
   if entries[earlier + 1..later].find_where(entry => entry.role == :owner) is some(offset) {
     owners_never_overlap(days, entries, earlier, earlier + 1 + offset)
     owners_never_overlap(days, entries, earlier + 1 + offset, later)
-  } else {
-    prove has_gap_between(earlier, later, entries) or is_owner_before(earlier, later, entries)
-    prove fits_pair(earlier, later, days, entries)
   }
 }
 
@@ -102,13 +99,9 @@ pub proof fn nobody_ends_later(days: [Int], entries: [Entry], last: Int, next: I
   claim every earlier in 0..next { ended(earlier, days) <= ended(last, days) }
 
   decreases next
-  prove every later in last + 1..next { fits_pair(last, later, days, entries) }
 
-  if last > 0 {
-    prove every earlier in 0..last { fits_pair(earlier, last, days, entries) }
-    if entries[last].link == :direct {
-      nobody_ends_later(days, entries, owner_before(last, entries) else (last - 1), last)
-    }
+  if last > 0 and entries[last].link == :direct {
+    nobody_ends_later(days, entries, owner_before(last, entries) else (last - 1), last)
   }
 }
 
@@ -120,8 +113,5 @@ pub proof fn nobody_begins_sooner(days: [Int], entries: [Entry], next: Int, coun
 
   decreases count
 
-  if count > next + 1 {
-    nobody_begins_sooner(days, entries, next, count - 1)
-    prove fits_pair(count - 2, count - 1, days, entries) and fits_entry(count - 2, days, entries)
-  }
+  if count > next + 1 { nobody_begins_sooner(days, entries, next, count - 1) }
 }

@@ -74,6 +74,7 @@ fn spread(written: [Range], orders: [Order], side: Side) -> List<Limit?> {
   var limits = List.filled_by(written.size, event => own_limit(written[event], event, side))
   var has_changed = true
   while has_changed {
+    // A round that changes nothing has found every limit carried already.
     invariant has_changed or every order in orders { is_carried(order, limits, side) }
 
     has_changed = false

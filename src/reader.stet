@@ -176,7 +176,6 @@ fn between_quotes(field: Str) -> Str? { (try field.strip_prefix("\"")).strip_suf
 fn is_plain(words: Str) -> Bool {
   claim if result { not words.has(';') }
 
-  prove not punctuation.is_plain_char(';')
   proof semicolon_is_a_char(words)
   words.chars.all(punctuation.is_plain_char) and not dates.begins_like_date(words)
 }

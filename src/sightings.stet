@@ -36,14 +36,6 @@ pub fn sightings_of(timeline: Timeline) -> List<Sighting?> {
   stays = timeline.stays
   gaps = coverage.gaps_of(stays).filter_map(gap => certain_gap(gap))
   owned = coverage.runs_of(stays).filter_map(run => certainly_owned(stays, run))
-  prove every stretch in gaps {
-    stretch.meaning is :in_gap(next) and is_gap_before(next, stays)
-  }
-
-  prove every stretch in owned {
-    stretch.meaning is :lender_left_out(first, last)
-      and coverage.are_joined_owners(first, last, stays)
-  }
 
   prove every days: [Int] {
     if fits_stays(days, stays) {

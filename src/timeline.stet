@@ -119,16 +119,9 @@ pub fn build(entries: [Entry], exhibitions: [Exhibition]) -> Timeline {
   timeline = Timeline { stays, showings, contradictions: narrowed.contradictions }
   prove timeline.findings() == findings
   prove timeline.written() == written
-  prove entries_of(timeline.stays) == entries
-  prove timeline.lenders() == lenders
-  prove loans.are_in_line(lenders, entries.size)
   prove every days: [Int] {
     timeline.is_in_order(days, entries)
       == (days.size == written.size and narrowing.keeps_orders(days, orders))
-  }
-
-  prove every days: [Int] {
-    timeline.is_possible(days, entries) == narrowing.is_possible(days, written, orders)
   }
 
   timeline
