@@ -51,6 +51,7 @@ pub fn line_orders(entries: [Entry]) -> List<Order> {
       }
     }
 
+    // One entry ends last, so a single order is enough to put everything before a gap.
     invariant every days: [Int] {
       if days.size >= 2 * entries.size and keeps_orders(days, orders) {
         every done in 0..index {

@@ -132,7 +132,7 @@ spec fn keeps_stop(before: Str, after: Str) -> Bool {
 }
 
 // An abbreviation's full stop, in a place where the entry could also have ended.
-spec fn is_doubtful(text: Str, at: Int) -> Bool {
+pub spec fn is_doubtful(text: Str, at: Int) -> Bool {
   if not is_mark(text, at) or text[at] != '.' or is_separator(text, at) { return false }
   start = after_last_mark(text, at)
   before = text[start..at]

@@ -33,11 +33,12 @@ pub fn read_line(line: Str) -> List<Entry> {
     are_read_from(result, body.bytes, punctuation.separators(body) + [body.size])
   }
 
-  // **No semicolon is swallowed,** even by quotes.
+  // **No semicolon is swallowed,** even by quotes, and no doubtful full stop is let through.
   claim if succeeds {
     body = unicode.trim(line).trim_suffix(".")
     every at, byte in body.bytes {
-      if byte == ';' { punctuation.is_separator(body, at) }
+      not punctuation.is_doubtful(body, at)
+        and if byte == ';' { punctuation.is_separator(body, at) }
     }
   }
 
