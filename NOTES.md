@@ -30,7 +30,8 @@ None.
   it begins. A line's final full stop is optional, and says nothing.
 - A dealer after a gap, or at the start of a line, held the work for an owner who isn't recorded.
 - A date is disputed if no day fits all that the records say about it. The program doesn't guess
-  which record is wrong, and still narrows the work's other dates.
+  which record is wrong, and still narrows the work's other dates. No limit is carried past a
+  disputed date, so in `Ada, until 1910. Ben, 1950 to 1940. Cy`, Cy's dates stay unknown.
 - A semicolon whose date is disputed is shown as a possible gap, and not as a direct transfer.
 - Each date is reported against the date that contradicts it most on either side, so mending one
   contradiction can reveal a smaller one.

@@ -68,22 +68,54 @@ may not be a gap, so the line is refused until the name is in quotes. There are 
   name. Write `"Col". Ben Roe` or `"Mr. B.". Ben Roe`. So does a place that's only St, Mt or Ft.
 
 ## What's proved
-- An entry is read as direct exactly when a semicolon comes before it, and as an owner exactly when
-  it has no bracket. A timeline keeps each entry's role, and each of its gaps, whatever the dates
-  are. Telling a gap's full stop from an abbreviation's is only tested.
-- Each narrowed date stays inside the range of the date that was written. Each end that moved is
-  tied to another date that has that very limit. Turning words into a range is only tested.
-- Given which events can't be later than which, narrowing rules out no day that the records allow,
-  and finds no contradiction in dates that can all be true. A date that it marks as disputed is left
-  as written, and narrows nothing. Working out that order from the line and the loans is only tested.
-- Given the dates on each side of a gap, the days called certainly undocumented lie between them,
-  and the possibly undocumented ones leave none out. Picking those two dates is only tested.
-- When both readers accept a line, the comparison finds exactly the positions whose entries differ.
+The proofs cover every input, in calls that return. A *history* is a day for each start and end,
+which fits the written dates, the punctuation and the loans, by the rules in src/history.stet and
+src/loans.stet. Those rules never allow two owners at once.
+
+Reading a line:
+- In an accepted line, every semicolon makes one direct transfer, and nothing else does. Every full
+  stop outside quotes makes one gap, unless it's the final one or belongs to its word by the rules
+  above. A line with a doubtful one is refused. Picking out the word before a full stop, and telling
+  an initial or a word of a name from any other, are only tested.
+- An entry is an owner exactly when it has no bracket. A timeline keeps each entry's role, and each
+  of its gaps, whatever the dates are.
+- A date allows just the days that its qualifier, year, month and day mean. Reading those from its
+  words is only tested.
+
+Narrowing, from the entries and exhibitions to the finished timeline:
+- Each narrowed date stays inside the range that was written. Each end that moved names another
+  date that has that very limit, and that the line and the loans put on that side of it.
+- No day of any history is ruled out. A contradiction between two dates is reported exactly when
+  there's no history, and those two really can't both be true. If there's none, no range could be
+  narrower.
+- A date that's marked as disputed is left as written, and narrows nothing. A semicolon with such a
+  date isn't called direct. When records do contradict each other, just which dates get that mark
+  is only tested, and so are the reasons that are given.
+- A loan is tied to an entry exactly when that's the only one with the lender's name. Which
+  spellings count as the same name is only tested.
+
+Gaps, dealers and other exhibitions:
+- Each gap runs from the end of the last owner since the previous gap, or of the last dealer if
+  there's no such owner, to the start of the next entry. In no history does an entry have the work
+  on a day called certainly undocumented, and the possibly undocumented days leave out none of the
+  gap.
+- A dealer is given an owner exactly when the work came from that owner by way of dealers alone.
+- An exhibition that's placed in a gap, in the time of other owners, or outside its lender's
+  entries, is so in every history. Those owners' time never spans a gap or a disputed semicolon.
+  That every such exhibition is found is only tested, and so are the dates that are used for it when
+  there's no history.
+
+Comparing:
+- A line is called the same only if both readers accept it and find the same entries. When both
+  accept it, the comparison finds exactly the positions whose entries differ.
 
 ## What's only tested
-- That narrowing is as tight as the records allow, and finds every contradiction between dates. It's
-  compared with trying every history of a few events, and run on invented true histories.
-- That known abbreviations, and full stops right before a mark, make no owner and no gap.
-- That the new reader recovers whatever the Python module writes, and the module itself. What Python
-  returns is checked against its types on every call.
-- Reading the catalogue, placing exhibitions that have no entry of their own, and all printing.
+- All printing, and the exit codes. For 5,000 drawn works, every line of the timeline's page is
+  checked against a plain model of the rules: each range, each record cited, each gap, dealer,
+  exhibition and contradiction.
+- That a well-formed line is accepted, with the right names, places and dates, and that a full stop
+  right before a comma never makes a gap.
+- That both readers recover whatever the Python module writes, and the module itself.
+- Reading the catalogue, and that no input makes the program panic or hang.
+
+What Python returns is checked against its types on every call.
