@@ -72,6 +72,24 @@ test "a lender who can't be tied to one entry narrows nothing" {
   expect dates_in(timeline).all(text => text == "unknown / unknown")
 }
 
+test "a lender is found whatever its full stops, spacing and quotes" {
+  (name, lender) = each(
+    ("U.S. Trust", "US Trust"),
+    ("Lt.-Col. Ben Roe", "Lt-Col Ben Roe"),
+    ("Roe & Co.", "Roe&Co"),
+    ("Ada O’Neil", "Ada O'Neil"),
+    ("Ada Vane", "“Ada Vane”"),
+  )
+
+  timeline = timeline_of("{name}, Ghent.", [loan("1902", lender)])
+  expect dates_in(timeline) == ["1902 or earlier / 1902 or later"]
+}
+
+test "a lender whose two entries are spelled differently narrows nothing" {
+  timeline = timeline_of("U.S. Trust; Ben; US Trust.", [loan("1965", "U.S. Trust")])
+  expect dates_in(timeline).all(text => text == "unknown / unknown")
+}
+
 // The tests below invent what really happened to a work, and then blur it into records.
 type Years = Int where 0 <= it <= 4
 data Blur { qualifier: Qualifier, distance: Years }
