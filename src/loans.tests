@@ -1,0 +1,53 @@
+import sim
+import ./dates { Span }
+
+// A name's letters are what tells it from another. The rest is only how it's typed.
+table Letter    | forms: Str {
+  a             | "a A"
+  e             | "e E"
+  e_with_accent | "é É e\u{301} E\u{301}"
+  pine          | "松"
+  hyphen        | "-"
+  and_sign      | "&"
+}
+
+const marks = " \t\u{a0}\u{3000}\u{200b}\u{ad}\u{200e}.\"'“”„‘’«»「」[]()"
+
+type Name = List<Letter> where 1 <= it.size <= 3
+
+fn draw_marks() -> Text {
+  var text = ""
+  for _ in 0..Sim.below(3) { text.push_char(sim.one_of(marks.char_list())) }
+  text
+}
+
+fn typed(name: Name) -> Text {
+  var text = draw_marks()
+  for letter in name {
+    text.add(sim.one_of(letter.forms.words().map(form => "{form}")) + draw_marks())
+  }
+
+  text
+}
+
+fn holders_of(lender: Lender) -> List<Size> {
+  match lender {
+    :unnamed | :not_in_line => []
+    :entry(holder) => [holder]
+    :several(holders) => holders.map(holder => holder)
+  }
+}
+
+test "a lender has just the entries with the same letters, however each is typed" (
+  names: List<Name>,
+  others: List<Name>,
+) {
+  line = names.map(name => Entry { name: typed(name) })
+  lenders = names + others
+  exhibitions =
+    lenders.map(name => Exhibition { title: "Salon", span: Span {}, lender: typed(name) })
+  for index, found in find_lenders(line, exhibitions) {
+    expect holders_of(found)
+      == List.filled_by(names.size, at => at).filter(at => names[at] == lenders[index])
+  }
+}
