@@ -36,7 +36,8 @@ None.
 - Each date is reported against the date that contradicts it most on either side, so mending one
   contradiction can reveal a smaller one.
 - A lender had the work for the whole exhibition. Lenders are matched to entries by name, ignoring
-  case, spacing, full stops, quotes and brackets.
+  case, spacing, full stops, quotes, apostrophes, brackets and invisible characters. So `US Trust`
+  is `U.S. Trust`, and `Al Keel` is `A. L. Keel`. Accents and hyphens count.
 - An exhibition narrows dates only if its lender has exactly one entry. Any other is noted if it
   certainly falls in a gap, which it never closes. It's a contradiction if its lender isn't in the
   line and the line has an owner for that time, or if it fits none of its lender's entries. Such a

@@ -64,11 +64,16 @@ fn lender_among(matches: [Size]) -> Lender {
   if matches is [only] { :entry(only) } else { :several(Frozen.of(copy matches)) }
 }
 
-// Ignores case, spacing, full stops and the marks that a line puts around a name.
+// Two spellings of one name have the same key, as "U.S. Trust" and "us trust" do.
 fn name_key(name: Str) -> Text {
-  words =
-    unicode.split_where(name, char => char.is_space() or char is '.' | '"' | '[' | ']' | '(' | ')')
-  unicode.name_key(words.filter(word => not word.is_empty()).join(" "))
+  unicode.name_key(unicode.split_where(name, is_ignored).join(""))
+}
+
+fn is_ignored(char: Char) -> Bool {
+  char.is_space()
+    or unicode.is_default_ignorable(char)  // This can't be seen, like a soft hyphen.
+    or char is '.' | '"' | '\''
+    or unicode.category(char).label is "Ps" | "Pe" | "Pi" | "Pf"  // Brackets and curly quotes.
 }
 
 // The exhibitions' spans are numbered after the entries', from `first_span`.
