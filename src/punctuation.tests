@@ -48,6 +48,17 @@ test "a full stop that may be a gap is refused" {
   expect entry_ends("Ada, Washington D.C. Ben") fails DoubtfulStop { word: "C" }
 }
 
+test "an abbreviation is doubtful even if it's joined to what's before it" {
+  expect entry_ends("Ada; P.&D. Roux") fails DoubtfulStop { word: "&D" }
+  expect entry_ends("Mr.&Mrs. Keel") fails DoubtfulStop { word: "&Mrs" }
+  expect entry_ends("Roe &Co. Ltd") fails DoubtfulStop { word: "&Co" }
+  expect entry_ends("'Capt. Keel'") fails DoubtfulStop { word: "'Capt" }
+}
+
+test "a possessive in capitals doesn't end in an initial" {
+  expect marked("ROUX'S. ROE’S. Ben") == "ROUX'S| ROE’S| Ben"
+}
+
 // Python has its own lists, so this fails if a word is added here and the writer isn't told.
 test "Python writes a gap after any abbreviation so that both readers find it" {
   for word in titles + place_titles + suffixes {
