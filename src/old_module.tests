@@ -22,19 +22,20 @@ test "Python's refusals come back as failures" {
 }
 
 // Names and places are built from these, to be as awkward as possible.
-table Word | text: Str {
-  name     | "Ada"
-  initial  | "É"
-  title    | "Dr"
-  suffix   | "Co"
-  circa    | "c"
-  until    | "until"
-  year     | "1920"
-  space    | " "
-  hyphen   | "-"
-  and_sign | "&"
-  comma    | ","
-  stop     | "."
+table Word   | text: Str {
+  name       | "Ada"
+  initial    | "É"
+  title      | "Dr"
+  suffix     | "Co"
+  circa      | "c"
+  until      | "until"
+  year       | "1920"
+  space      | " "
+  hyphen     | "-"
+  and_sign   | "&"
+  apostrophe | "'"
+  comma      | ","
+  stop       | "."
 }
 
 type Words = List<Word> where it.size <= 5

@@ -62,7 +62,7 @@ test "a possessive in capitals doesn't end in an initial" {
 // Python has its own lists, so this fails if a word is added here and the writer isn't told.
 test "Python writes a gap after any abbreviation so that both readers find it" {
   for word in titles + place_titles + suffixes {
-    for name in [word, "Ada {word}", "Ada-{word}"] {
+    for name in [word, "Ada {word}", "Ada-{word}", "Ada&{word}", "'{word}", "l’{word}"] {
       written = [Entry { name }, Entry { name: "Ada", place: name }, Entry { name: "Ben" }]
       line = OldModule.write_line(written)
       expect reader.read_line(line) == written

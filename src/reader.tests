@@ -151,6 +151,18 @@ test "each abbreviation is read like the others of its kind, wherever it stands"
   }
 }
 
+test "only a letter or an accent can hide an abbreviation, so that its full stop is a gap" {
+  start = each("", "Ada", "P.")
+  word = each("Dr", "St", "Co", "É")
+  for code in 0..=0xffff {
+    char = Char.of(u32(code)) else continue
+    if unicode.category(char).label[0] is 'L' | 'M' { continue }
+    line = "{start}{char}{word}. Ben"
+    found = read_line(line) catch _ { continue }
+    expect (line, found.last()?.name) != (line, "Ben")
+  }
+}
+
 test "the full stop after any other word is a gap" {
   name = each("Cmdr", "capt", "CAPT", "Colt", "Ada col", "Ada esq")
   expect read_line("{name}. Ben") == [Entry { name }, Entry { name: "Ben" }]
