@@ -26,6 +26,8 @@ None.
   owner, and the dealer can't fill them.
 - A doubtful full stop is refused. The one in `Madame X. Ben Keel` can't be told from the one in
   `John D. Keel`, so both names need quotes.
+- An abbreviation right after an ampersand or an apostrophe is doubtful too, as in `V&A. Ben`. But
+  the S of a possessive is no initial, so `ROUX'S. Ben` has a gap.
 - A direct transfer happens on one day. Everything before a gap ends by the time that anything after
   it begins. A line's final full stop is optional, and says nothing.
 - A dealer after a gap, or at the start of a line, held the work for an owner who isn't recorded.

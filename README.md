@@ -59,8 +59,9 @@ Any word of a name or a place, listed or not, keeps its full stop if the very ne
 comma, a semicolon, a closing bracket or a second full stop. So `Cambridge, Mass., 1900` needs no
 quotes, `Mass.; Ben` is a direct transfer, and `Mass.. Ben` is a gap.
 
-Anywhere else, as in `Ada Hon. Ben Roe` or `John D. Keel`, a known abbreviation's full stop may or
-may not be a gap, so the line is refused until the name is in quotes. There are two limits:
+Anywhere else, as in `Ada Hon. Ben Roe`, `John D. Keel` or `P.&D. Roux`, a known abbreviation's full
+stop may or may not be a gap, so the line is refused until the name is in quotes. There are two
+limits:
 
 - Any other abbreviation in mid-name needs quotes, or its full stop is read as a gap. Write
   `"Cmdr. John Keel"`.

@@ -87,7 +87,8 @@ def _write_words(words):
         and words == words.strip()
         and words.split()[0] not in DATE_WORDS
         # A gap's full stop may come next, and mustn't look like the end of an abbreviation.
-        and not _ends_in_abbreviation(words, QUOTED_ENDINGS)
+        # The new reader finds one after an ampersand or an apostrophe too.
+        and not _ends_in_abbreviation(re.split("[&']", words)[-1], QUOTED_ENDINGS)
     )
     return words if is_plain else f'"{words}"'
 

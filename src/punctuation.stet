@@ -67,18 +67,22 @@ fn after_stop(before: Str, after: Str, position: Position) -> Position {
   is_before_mark = after.is_empty() or after[0] is ',' | ';' | '.' | ']' | ')'
   if is_before_mark and is_name_word(word) { return :inside }
 
-  is_prefix = is_initial(word) or titles.has(word) or place_titles.has(word)
-  if not is_prefix and not suffixes.has(word) { return :entry_start }
+  part = last_part(word)
+  if not is_prefix(part) and not suffixes.has(part) { return :entry_start }
 
   // As in "Dr. J.-P. Keel, St. Ives". X stands for an anonymous owner, so it may end a name.
   if others.chars.all(is_word_break) and word != "X" {
-    if is_prefix and position is :entry_start | :name_start { return :name_start }
+    if is_prefix(word) and position is :entry_start | :name_start { return :name_start }
     if place_titles.has(word) and position == :place_start { return :inside }
   }
 
   // As in "Washington D.C.; Ada".
   if is_initial(word) and is_initial(after.cut('.').0) { return :inside }
   fail DoubtfulStop { word }
+}
+
+fn is_prefix(word: Str) -> Bool {
+  is_initial(word) or titles.has(word) or place_titles.has(word)
 }
 
 // Says whether a field has a "c." that may hide a gap, since `entry_ends` never takes it for one.
@@ -93,6 +97,13 @@ fn split_last_word(text: Str) -> (Str, Str) {
 }
 
 fn is_word_break(char: Char) -> Bool { char.is_space() or char is '-' | '[' | '(' }
+
+// An abbreviation can be joined to what's before it, as in "P.&D." or "l'Hon.".
+fn last_part(word: Str) -> Str {
+  (joined, part) = unicode.split_suffix_where(word, char => char is not ('&' | '\'' | '’'))
+  is_possessive = part == "S" and not joined.ends_with("&") and joined.chars.any(unicode.is_letter)
+  if is_possessive { word } else { part }
+}
 
 // A year isn't such a word, and nor is one that ends in a bracket or a quote.
 fn is_name_word(word: Str) -> Bool {
@@ -127,8 +138,8 @@ pub spec fn is_separator(text: Str, at: Int) -> Bool {
 }
 
 spec fn keeps_stop(before: Str, after: Str) -> Bool {
-  word = split_last_word(before).1
-  keeps_stop_anywhere(before, after) or is_title_or_initial(word) or suffixes.has(word)
+  part = last_part(split_last_word(before).1)
+  keeps_stop_anywhere(before, after) or is_title_or_initial(part) or suffixes.has(part)
 }
 
 // An abbreviation's full stop, in a place where the entry could also have ended.
