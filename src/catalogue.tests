@@ -28,6 +28,10 @@ test "works have a line, and any number of exhibitions" {
 
 expect read("").is_empty()
 
+test "a comment ends at a carriage return" {
+  expect read("# A comment.\rwork: Pears\rline: Ada\r") == [Work { title: "Pears", line: "Ada" }]
+}
+
 fn mistake_in(contents: [u8]) -> (Int, Problem)? {
   _ = read(contents) catch e { return (e.line_number, e.problem) }
   none
