@@ -52,3 +52,24 @@ test "a mistake is reported with its line" {
   expect mistake_in(work + "exhibition: spring | Salon") == (3, :bad_dates)
   expect mistake_in(work + "exhibition: 1902 | | Ada") == (3, :no_title)
 }
+
+// Each row is a different kind of thing that could swallow the next.
+const rows: List<Text> = [
+  "# A comment.",
+  "work: Pears",
+  "line: Ada",
+  "exhibition: 1902 | Salon",
+  "",
+  "exhibition: 1903 | Expo | Ada",
+]
+
+test "whatever its rows end in, a catalogue has the same works and line numbers" {
+  var text = ""
+  for row in rows {
+    // A lone CR and then an empty row's LF would be one ending.
+    text.add(row + if row.is_empty() { each("\r", "\r\n") } else { each("\n", "\r", "\r\n") })
+  }
+
+  expect read(text) == read(rows.join("\n"))
+  expect mistake_in(text + "Ben") == (rows.size + 1, :unknown_key)
+}
