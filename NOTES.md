@@ -58,4 +58,5 @@ None.
 - The writer refuses a date that wouldn't be read back, such as the year 999 or a day with no month.
 - The comparison goes by position. Where the readers differ and both accept the line, it offers the
   line as Python would write the new reader's entries, if both then read that the same.
+- A catalogue's rows can end in LF, CR LF or CR.
 - Control characters in a catalogue are printed as U+FFFD.

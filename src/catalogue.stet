@@ -27,7 +27,8 @@ pub data Mistake { line_number: Int, problem: Problem }
 data Row { line_number: Int, key: Str, value: Str }
 
 pub fn read(contents: [u8]) -> List<Work> {
-  rows = read_rows(contents.strip_prefix("\u{feff}") else contents)
+  text = (contents.strip_prefix("\u{feff}") else contents).replace("\r\n", "\n")
+  rows = read_rows(text)
   var works = List<Work>()
   for index, row in rows {
     match row.key {
@@ -47,7 +48,7 @@ pub fn read(contents: [u8]) -> List<Work> {
 // Leaves out blank lines and comments.
 fn read_rows(contents: [u8]) -> List<Row> {
   var rows = List<Row>()
-  for index, bytes in contents.split('\n').list() {
+  for index, bytes in contents.split_where(byte => byte is '\n' | '\r') {
     line_number = index + 1
     text = unicode.trim(bytes.utf8() else fail Mistake { line_number, problem: :not_utf8 })
     if text.is_empty() or text.starts_with("#") { continue }
