@@ -41,6 +41,13 @@ test "a mistyped date isn't taken for a place" {
   expect read_line(each("Ada 1920", "Ada, 1920, Ghent", "Ada. 1920")) fails :bad_words(_)
 }
 
+test "the words of a date can have any kind of space between them" {
+  space = each("\u{a0}", "\u{202f}", "\u{3000}")
+  line = "Ada, c. 2 May 1900 to before 1920; Ben, until 1930."
+  expect read_line(line.replace(" ", space)) == read_line(line)
+  expect read_line("Ada, until{space}her death") fails :bad_dates(_)
+}
+
 test "nothing can swallow a separator" {
   expect read_line("Madame X. Ben") fails :doubtful_stop("X")
   line =
