@@ -1,5 +1,6 @@
 // Dates as a cataloguer writes them, such as "before May 1920", and the days that each allows.
 import time
+import unicode
 import ./ranges { Range }
 
 // How far "around" reaches on each side, in the date's smallest unit.
@@ -27,9 +28,8 @@ fn is_real(year: Year, month: time.Month?, day: time.Day?) -> Bool {
 pub fn read_span(text: Str) -> Span? {
   claim if result is not none { not text.has(';') }
 
-  words = text.words().list()
-  proof semicolon_is_in_a_word(text.bytes)
-
+  if text.has(';') { return none }  // The claim needs this, since `unicode.words` promises nothing.
+  words = unicode.words(text)
   if words.first() == "until" { return Span { end: try read_date(words[1..]) } }
   to = words.find("to") else return Span { start: try read_date(words) }
   Span { start: try read_date(words[..to]), end: try read_date(words[to + 1..]) }
@@ -37,13 +37,7 @@ pub fn read_span(text: Str) -> Span? {
 
 // Says whether the text begins with a word that only a date begins with.
 pub fn begins_like_date(text: Str) -> Bool {
-  text.words().first() is some(word) and (word == "until" or qualifier_for(word) != :exact)
-}
-
-proof fn semicolon_is_in_a_word(text: [u8]) {
-  claim if text.has(';') {
-    any word in text.word_list() { word.has(';') }
-  }
+  unicode.words(text).first() is some(word) and (word == "until" or qualifier_for(word) != :exact)
 }
 
 table qualifier_for(word: Str) -> Qualifier {
@@ -54,10 +48,6 @@ table qualifier_for(word: Str) -> Qualifier {
 }
 
 fn read_date(words: [Str]) -> Date? {
-  claim if result is not none {
-    every word in words { not word.has(';') }
-  }
-
   qualifier = qualifier_for(try words.first())
   match if qualifier == :exact { words } else { words[1..] } {
     [year] => Date { qualifier, year: try read_year(year) }
