@@ -1,7 +1,20 @@
 # Notes
 
 ## Open questions
-None.
+1. Should a name that begins with an initial need quotes? `Ada; Mr. B. Ben Roe` is read as one direct
+   transfer to "Mr. B. Ben Roe". If Mr. B. was an anonymous owner, a gap is hidden, and both readers
+   agree, so nothing warns of it. Refusing it would also refuse every unquoted `Dr. T. Vell`.
+2. Should a gap after a short word that isn't listed be refused? `Cmdr. John Keel` and
+   `Ada Vane, Ph.D., Ghent` each gain an owner and a gap, with no warning. Refusing them would also
+   refuse `Ada. Ben`. The gallery could add its own words to the list instead.
+3. Should a field that looks like part of a name or a date be refused as a place? Today
+   `John Keel, Jr., 1930` is John Keel of "Jr.", so his father's loans are taken for his.
+   `Ben, May, 1920` and `Ben, circa, 1920` are Ben of "May" or "circa", in just 1920.
+4. Can a loan span two neighbouring entries of its lender? With
+   `[Roux, 1900 to 1910]; Roux, 1910 to 1920`, Roux's loan from 1909 to 1911 is called a
+   contradiction, since it fits neither entry, though Roux had the work throughout.
+5. Should a name such as "Private collection" ever match a lender? Today it's a name like any other,
+   so a loan by one private collection narrows the dates of another.
 
 ## Rules that must always hold
 1. A gap is never presented as a direct transfer.
@@ -40,10 +53,10 @@ None.
 - A lender had the work for the whole exhibition. Lenders are matched to entries by name, ignoring
   case, spacing, full stops, quotes, apostrophes, brackets and invisible characters. So `US Trust`
   is `U.S. Trust`, and `Al Keel` is `A. L. Keel`. Accents and hyphens count.
-- An exhibition narrows dates only if its lender has exactly one entry. Any other is noted if it
-  certainly falls in a gap, which it never closes. It's a contradiction if its lender isn't in the
-  line and the line has an owner for that time, or if it fits none of its lender's entries. Such a
-  contradiction marks no date as disputed.
+- An exhibition narrows dates only if its lender has exactly one entry. Any other is said to fall in
+  a gap if it was certainly open on at least one day of it, and never closes that gap. It's a
+  contradiction if its lender isn't in the line and the line has an owner for that time, or if it
+  fits none of its lender's entries. Such a contradiction marks no date as disputed.
 - The line has an owner for an exhibition's time if the exhibition was certainly open on a day that
   was certainly owned. A disputed date counts as it's written there. A semicolon that may be a gap
   accounts for no time, so `Ada, 1900 to 1920; Ben, 1925` has no owner for 1922.
