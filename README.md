@@ -77,7 +77,8 @@ Reading a line:
 - In an accepted line, every semicolon makes one direct transfer, and nothing else does. Every full
   stop outside quotes makes one gap, unless it's the final one or belongs to its word by the rules
   above. A line with a doubtful one is refused. Picking out the word before a full stop, and telling
-  an initial or a word of a name from any other, are only tested.
+  whether it's an abbreviation or a word of a name, are only tested. The two limits above still
+  apply, so an unquoted name can hide a gap or make one.
 - An entry is an owner exactly when it has no bracket. A timeline keeps each entry's role, and each
   of its gaps, whatever the dates are.
 - A date allows just the days that its qualifier, year, month and day mean. Reading those from its
@@ -95,16 +96,18 @@ Narrowing, from the entries and exhibitions to the finished timeline:
 - A loan is tied to an entry exactly when that's the only one with the lender's name. Which
   spellings count as the same name is only tested.
 
-Gaps, dealers and other exhibitions:
+Gaps, dealers and other exhibitions (if the records contradict each other there's no history, so
+what's said here of histories then promises nothing):
 - Each gap runs from the end of the last owner since the previous gap, or of the last dealer if
   there's no such owner, to the start of the next entry. In no history does an entry have the work
   on a day called certainly undocumented, and the possibly undocumented days leave out none of the
   gap.
 - A dealer is given an owner exactly when the work came from that owner by way of dealers alone.
-- An exhibition that's placed in a gap, in the time of other owners, or outside its lender's
-  entries, is so in every history. Those owners' time never spans a gap or a disputed semicolon.
-  That every such exhibition is found is only tested, and so are the dates that are used for it when
-  there's no history.
+- If an exhibition is placed in a gap or in the time of other owners, then in every history it was
+  open on at least one day of that time. Those owners' time never spans a gap or a disputed
+  semicolon. If it's said to fit none of its lender's entries, then no one entry covers all of it in
+  any history. That every such exhibition is found is only tested, and so are the dates that are
+  used for it when there's no history.
 
 Comparing:
 - A line is called the same only if both readers accept it and find the same entries. When both
