@@ -1,12 +1,12 @@
 # Notes
 
 ## Open questions
-1. Should a name that begins with an initial need quotes? `Ada; Mr. B. Ben Roe` is read as one direct
-   transfer to "Mr. B. Ben Roe". If Mr. B. was an anonymous owner, a gap is hidden, and both readers
-   agree, so nothing warns of it. Refusing it would also refuse every unquoted `Dr. T. Vell`.
+1. Should a name that begins with an initial need quotes? `Ada; Mr. B. Ben Roe` is read as one
+   direct transfer to "Mr. B. Ben Roe". If Mr. B. was an anonymous owner, a gap is hidden, and both
+   readers agree, so nothing warns of it. Refusing it would also refuse an unquoted `Dr. T. Vell`.
 2. Should a gap after a short word that isn't listed be refused? `Cmdr. John Keel` and
-   `Ada Vane, Ph.D., Ghent` each gain an owner and a gap, with no warning. Refusing them would also
-   refuse `Ada. Ben`. The gallery could add its own words to the list instead.
+   `Ada Vane, Ph.D., Ghent` each gain an owner and a gap, and the timeline gives no warning. Refusing
+   them would also refuse `Ada. Ben`. The gallery could add its own words to the list instead.
 3. Should a field that looks like part of a name or a date be refused as a place? Today
    `John Keel, Jr., 1930` is John Keel of "Jr.", so his father's loans are taken for his.
    `Ben, May, 1920` and `Ben, circa, 1920` are Ben of "May" or "circa", in just 1920.
