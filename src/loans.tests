@@ -1,12 +1,14 @@
 import sim
 import ./dates { Span }
 
-// A name's letters are what tells it from another. The rest is only how it's typed.
+// A name's letters and digits are what tells it from another. The rest is only how it's typed.
 table Letter    | forms: Str {
   a             | "a A"
   e             | "e E"
   e_with_accent | "é É e\u{301} E\u{301}"
   pine          | "松"
+  four          | "4"
+  five          | "5"
   hyphen        | "-"
   and_sign      | "&"
 }
@@ -49,5 +51,16 @@ test "a lender has just the entries with the same letters, however each is typed
   for index, found in find_lenders(line, exhibitions) {
     expect holders_of(found)
       == List.filled_by(names.size, at => at).filter(at => names[at] == lenders[index])
+  }
+}
+
+test "every letter, accent and digit counts in a lender's name" {
+  line = [Entry { name: "Studio" }]
+  for code in 0..=0x1ffff {
+    char = Char.of(u32(code)) else continue
+    if unicode.category(char).label[0] is not ('L' | 'M' | 'N') { continue }
+    if unicode.is_default_ignorable(char) { continue }
+    loan = Exhibition { title: "Salon", span: Span {}, lender: "Studio {char}" }
+    expect (char, find_lenders(line, [loan])) == (char, [:not_in_line])
   }
 }

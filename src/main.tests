@@ -250,3 +250,31 @@ test "a full stop before a semicolon, a bracket or a gap belongs to its word" wi
 
   expect_printed("timeline", works, printed)
 }
+
+test "digits tell one lender from another" with scenarios {
+  works = """
+    work: Grapes
+    line: "Studio 54", 1900. Ben Roe, 1950 to 1960.
+    exhibition: 1942 | Winter Salon | Studio 45
+    """
+
+  printed = """
+    Grapes
+      Nothing is recorded before this.
+      1. Owner: Studio 54
+         from   1900
+         until  between 1900 and 1950 (no date is written)
+                  not before 1900, since Studio 54 acquired it in 1900 (entry 1)
+                  not after 1950, since Ben Roe acquired it in 1950 (entry 2)
+      : GAP. Nothing records how it reached Ben Roe.
+      :   possibly undocumented: 1900 to 1950
+      2. Owner: Ben Roe
+         from   1950
+         until  1960
+      Nothing is recorded after this.
+      Exhibition 1: Winter Salon, 1942
+         Lent by Studio 45, who isn't in the line, so it narrows nothing.
+    """
+
+  expect_printed("timeline", works, printed)
+}
