@@ -278,3 +278,17 @@ test "digits tell one lender from another" with scenarios {
 
   expect_printed("timeline", works, printed)
 }
+
+test "an S after an ampersand is an initial, and not a possessive" with scenarios {
+  works = """
+    work: Almonds
+    line: Ada Vane; P.&S. Roux, 1920.
+    """
+
+  printed = """
+    Almonds
+      UNREADABLE: the full stop in "&S." may or may not be a gap, so put that name or place in quotes
+    """
+
+  expect_printed("timeline", works, printed, exit_code: 1)
+}

@@ -59,6 +59,11 @@ test "a possessive in capitals doesn't end in an initial" {
   expect marked("ROUX'S. ROE’S. Ben") == "ROUX'S| ROE’S| Ben"
 }
 
+test "an S is only a possessive after a letter and an apostrophe" {
+  word = each("&S", "Roe&S", "Roe's&S", "'S", "’S", "&'S")
+  expect entry_ends("Ada; {each("", "P.", "P. ")}{word}. Roux") fails DoubtfulStop { word }
+}
+
 // Python has its own lists, so this fails if a word is added here and the writer isn't told.
 test "Python writes a gap after any abbreviation so that both readers find it" {
   for word in titles + place_titles + suffixes {
