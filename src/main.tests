@@ -292,3 +292,66 @@ test "an S after an ampersand is an initial, and not a possessive" with scenario
 
   expect_printed("timeline", works, printed, exit_code: 1)
 }
+
+test "an anonymous loan doesn't shorten a gap" with scenarios {
+  works = """
+    work: Medlars
+    line: Private collection, Paris, 1900. Ben Roe, 1950 to 1960.
+    exhibition: 1942 | Winter Salon | Private collection
+    """
+
+  printed = """
+    Medlars
+      Nothing is recorded before this.
+      1. Owner: Private collection, Paris
+         from   1900
+         until  between 1900 and 1950 (no date is written)
+                  not before 1900, since Private collection acquired it in 1900 (entry 1)
+                  not after 1950, since Ben Roe acquired it in 1950 (entry 2)
+      : GAP. Nothing records how it reached Ben Roe.
+      :   possibly undocumented: 1900 to 1950
+      2. Owner: Ben Roe
+         from   1950
+         until  1960
+      Nothing is recorded after this.
+      Exhibition 1: Winter Salon, 1942
+         Lent by Private collection, who isn't identified, so it narrows nothing.
+    """
+
+  expect_printed("timeline", works, printed)
+}
+
+test "an anonymous loan is placed like one with no lender" with scenarios {
+  works = """
+    work: Sloes
+    line: Anonymous, 1900 to 1920. Vane private collection, around 1950 to 1970.
+    exhibition: 1930 | Winter Salon | ANONYMOUS
+    exhibition: 1960 | Spring Salon | Private Collection, Lyon
+    exhibition: 1948 | Autumn Salon | Vane private collection
+    """
+
+  printed = """
+    Sloes
+      Nothing is recorded before this.
+      1. Owner: Anonymous
+         from   1900
+         until  1920
+      : GAP. Nothing records how it reached Vane private collection.
+      :   certainly undocumented: 1921 to 1944
+      :   possibly undocumented: 1920 to 1948
+      2. Owner: Vane private collection
+         from   between 1945 and 1948 (written: around 1950)
+                  not after 1948, since Vane private collection lent it to Autumn Salon in 1948 (exhibition 3)
+         until  1970
+      Nothing is recorded after this.
+      Exhibition 1: Winter Salon, 1930
+         Lent by ANONYMOUS, who isn't identified, so it narrows nothing.
+         It falls in the gap before entry 2, and doesn't close it.
+      Exhibition 2: Spring Salon, 1960
+         Lent by Private Collection, Lyon, who isn't identified, so it narrows nothing.
+      Exhibition 3: Autumn Salon, 1948
+         Lent by Vane private collection (entry 2).
+    """
+
+  expect_printed("timeline", works, printed)
+}
