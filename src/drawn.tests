@@ -8,8 +8,8 @@ import ./timeline { Timeline }
 
 pub data Work { entries: List<Entry>, exhibitions: List<Exhibition> }
 
-// Some names repeat, and the last is never in the line.
-const names: List<Text> = ["Ada", "Ben", "Cy", "Dee", "Eve", "Flo", "Zed"]
+// Some names repeat, one is anonymous, and the last is never in the line.
+const names: List<Text> = ["Ada", "Ben", "Cy", "Dee", "Eve", "Unknown", "Flo", "Zed"]
 
 // Tests draw this many, and page.tests checks that they have every kind of line.
 pub const count = 5000
@@ -42,7 +42,7 @@ pub fn draw_work(seed: Size) -> Work {
     var exhibition = Exhibition { title: "Salon {index}", span }
     match rng.below(5) {
       0 => {}
-      1 | 2 => exhibition.lender = names[names.size - 1 - rng.below(2)]
+      1 | 2 => exhibition.lender = names[names.size - 1 - rng.below(3)]
       else => exhibition.lender = work.entries[near].name
     }
 

@@ -122,7 +122,13 @@ fn last_before(work: Work, next: Int) -> Int {
   owner_before(work, next - 1) else (next - 1)
 }
 
+// Of the drawn names, only "Unknown" is anonymous.
+fn is_identified(work: Work, exhibition: Int) -> Bool {
+  work.exhibitions[exhibition].lender is some(name) and name != "Unknown"
+}
+
 pub fn lenders_of(work: Work, exhibition: Int) -> List<Int> {
+  if not is_identified(work, exhibition) { return [] }
   List
     .filled_by(work.entries.size, index => index)
     .filter(index => work.entries[index].name == work.exhibitions[exhibition].lender)
@@ -155,7 +161,7 @@ pub fn Model.sighting(self, exhibition: Int) -> Sighting? {
     return if may_fit { none } else { :outside_lender_entries }
   }
 
-  if @work.exhibitions[exhibition].lender is not none {
+  if is_identified(@work, exhibition) {
     for first in 0..@work.entries.size {
       if @owners_during(open, first) is some(last) { return :lender_left_out(first, last) }
     }

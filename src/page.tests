@@ -187,6 +187,7 @@ fn Page.expect_exhibition(edit self, model: Model, index: Int) {
   lenders = lenders_of(model.work, index)
   @expect_line(match (shown.lender, lenders.size) {
     (none, _) => "   No lender is named, so it narrows nothing."
+    (some("Unknown"), _) => "   Lent by Unknown, who isn't identified, so it narrows nothing."
     (some(name), 0) => "   Lent by {name}, who isn't in the line, so it narrows nothing."
     (some(name), 1) => "   Lent by {name} (entry {lenders[0] + 1})."
     (some(name), _) => "   Lent by {name}, who has more than one entry, so it narrows nothing."
@@ -275,6 +276,7 @@ test "the drawn works have every kind of line" {
     "may be a gap",
     "still owned it",
     "doesn't say who owned",
+    "who isn't identified",
     "It falls in the gap",
     "without this lender (entry ",
     "without this lender (entries",

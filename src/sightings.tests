@@ -1,5 +1,6 @@
 import ./catalogue { Exhibition }
 import ./dates
+import ./drawn { draw_work }
 import ./reader
 
 fn sighting(line: Str, when: Str, lender: Text?) -> Sighting? {
@@ -51,4 +52,29 @@ test "a dispute elsewhere doesn't hide that an owner had the work" {
     == :lender_left_out(1, 2)
   expect sighting("Dee, 1900 to 1890; Ada, until 1910; Ben, until 1920.", "1915", "Cy")
     == :lender_left_out(1, 2)
+}
+
+fn all_lent_by(work: drawn.Work, lender: Text?) -> Timeline {
+  timeline.build(work.entries, work.exhibitions.map(shown => Exhibition { ..shown, lender }))
+}
+
+test "an anonymous lender tells no more than a missing one, whoever is in the line" {
+  seed = each(0..1000)
+  anonymous = each(
+    "Private collection",
+    "Private collector",
+    "Anonymous",
+    "Anonymous lender",
+    "Unknown",
+    "[PRIVATE\u{a0}collection.]",
+    "“unknown” , Lyon, France",
+  )
+
+  var work = draw_work(seed)
+  work.entries[seed % work.entries.size].name = anonymous
+  lent = all_lent_by(work, anonymous)
+  unlent = all_lent_by(work, none)
+  expect lent.stays == unlent.stays
+  expect lent.contradictions == unlent.contradictions
+  expect sightings_of(lent) == sightings_of(unlent)
 }
