@@ -13,8 +13,6 @@
 4. Can a loan span two neighbouring entries of its lender? With
    `[Roux, 1900 to 1910]; Roux, 1910 to 1920`, Roux's loan from 1909 to 1911 is called a
    contradiction, since it fits neither entry, though Roux had the work throughout.
-5. Should a name such as "Private collection" ever match a lender? Today it's a name like any other,
-   so a loan by one private collection narrows the dates of another.
 
 ## Rules that must always hold
 1. A gap is never presented as a direct transfer.
@@ -27,6 +25,7 @@
 8. Whatever the gallery's writer writes is read back as the same entries by both readers.
 9. A listed title at the start of a name, or a full stop just before a comma, never makes an owner
    or a gap.
+10. An anonymous lender never narrows a date or shortens a gap.
 
 ## Other rules
 - A plain date allows any day of its year or month. Years run from 1000 to 2999, and months are
@@ -55,8 +54,9 @@
   is `U.S. Trust`, and `Al Keel` is `A. L. Keel`. Accents and hyphens count.
 - An exhibition narrows dates only if its lender has exactly one entry. Any other is said to fall in
   a gap if it was certainly open on at least one day of it, and never closes that gap. It's a
-  contradiction if its lender isn't in the line and the line has an owner for that time, or if it
-  fits none of its lender's entries. Such a contradiction marks no date as disputed.
+  contradiction if its lender is identified but isn't in the line, and the line has an owner for
+  that time, or if it fits none of its lender's entries. Such a contradiction marks no date as
+  disputed.
 - The line has an owner for an exhibition's time if the exhibition was certainly open on a day that
   was certainly owned. A disputed date counts as it's written there. A semicolon that may be a gap
   accounts for no time, so `Ada, 1900 to 1920; Ben, 1925` has no owner for 1922.

@@ -68,6 +68,14 @@ limits:
 - A name made only of titles and initials needs quotes, or a gap after it is read as part of a longer
   name. Write `"Col". Ben Roe` or `"Mr. B.". Ben Roe`. So does a place that's only St, Mt or Ft.
 
+### Lenders
+A lender is matched to the entries by name, ignoring case, spacing, full stops, quotes and brackets.
+
+A lender is anonymous if its text before any comma is `Private collection`, `Private collector`,
+`Anonymous`, `Anonymous lender` or `Unknown`, compared in the same way. It matches no entry, and its
+exhibition is treated like one with no lender. Other wordings aren't recognised, so `Anon.` and
+`Vane private collection` are names like any other.
+
 ## What's proved
 The proofs cover every input, in calls that return. A *history* is a day for each start and end,
 which fits the written dates, the punctuation and the loans, by the rules in src/history.stet and
@@ -93,8 +101,9 @@ Narrowing, from the entries and exhibitions to the finished timeline:
 - A date that's marked as disputed is left as written, and narrows nothing. A semicolon with such a
   date isn't called direct. When records do contradict each other, just which dates get that mark
   is only tested, and so are the reasons that are given.
-- A loan is tied to an entry exactly when that's the only one with the lender's name. Which
-  spellings count as the same name is only tested.
+- A loan is tied to an entry exactly when that's the only one with the lender's name, and the lender
+  isn't anonymous. So an anonymous lender never narrows a date or shortens a gap. Which spellings
+  count as the same name, and which as anonymous, are only tested.
 
 Gaps, dealers and other exhibitions (if the records contradict each other there's no history, so
 what's said here of histories then promises nothing):

@@ -7,10 +7,18 @@ import ./history
 import ./narrowing { Order, keeps_orders }
 
 // Only an exhibition with exactly one matching entry is evidence for a date.
-pub type Lender = unnamed | not_in_line | entry(Size) | several(Frozen<List<Size>>)
+pub type Lender = unnamed | anonymous | not_in_line | entry(Size) | several(Frozen<List<Size>>)
+
+// Each of these may be anyone. README.md lists them too.
+const anonymous_names: List<Text> = [
+  "Private collection", "Private collector", "Anonymous", "Anonymous lender", "Unknown",
+]
+
+const anonymous_keys: List<Text> = anonymous_names.map(name => name_key(name))
 
 pub fn find_lenders(entries: [Entry], exhibitions: [Exhibition]) -> List<Lender> {
-  // **A loan is tied to an entry exactly when that's the only one with the lender's name.**
+  // **A loan is tied to an entry exactly when that's the only one with the lender's name,** and
+  // the lender isn't anonymous.
   claim result.size == exhibitions.size
   claim every index, lender in result { is_lender_of(lender, exhibitions[index], entries) }
 
@@ -29,18 +37,20 @@ pub fn find_lenders(entries: [Entry], exhibitions: [Exhibition]) -> List<Lender>
   prove every key, lender in lenders { is_lender_named(lender, key, entries) }
   exhibitions.map(exhibition => {
     name = exhibition.lender else return Lender.unnamed
+    if is_anonymous(name) { return Lender.anonymous }
     lenders.get(name_key(name)) else Lender.not_in_line
   })
 }
 
 pub spec fn is_lender_of(lender: Lender, exhibition: Exhibition, entries: [Entry]) -> Bool {
   name = exhibition.lender else return lender is :unnamed
+  if is_anonymous(name) { return lender is :anonymous }
   is_lender_named(lender, name_key(name), entries)
 }
 
 spec fn is_lender_named(lender: Lender, key: Str, entries: [Entry]) -> Bool {
   match lender {
-    :unnamed => false
+    :unnamed | :anonymous => false
     :not_in_line => every entry in entries { name_key(entry.name) != key }
     :entry(holder) => holder < entries.size
       and every at, entry in entries { (name_key(entry.name) == key) == (at == holder) }
@@ -63,6 +73,9 @@ spec fn lists_all_named(holders: [Size], key: Str, entries: [Entry], count: Int)
 fn lender_among(matches: [Size]) -> Lender {
   if matches is [only] { :entry(only) } else { :several(Frozen.of(copy matches)) }
 }
+
+// What follows a comma, as in "Private collection, Lyon", doesn't say who it is.
+fn is_anonymous(lender: Str) -> Bool { anonymous_keys.has(name_key(lender.cut(',').0)) }
 
 // Two spellings of one name have the same key, as "U.S. Trust" and "us trust" do.
 fn name_key(name: Str) -> Text {

@@ -34,7 +34,7 @@ fn typed(name: Name) -> Text {
 
 fn holders_of(lender: Lender) -> List<Size> {
   match lender {
-    :unnamed | :not_in_line => []
+    :unnamed | :anonymous | :not_in_line => []
     :entry(holder) => [holder]
     :several(holders) => holders.map(holder => holder)
   }
@@ -63,4 +63,16 @@ test "every letter, accent and digit counts in a lender's name" {
     loan = Exhibition { title: "Salon", span: Span {}, lender: "Studio {char}" }
     expect (char, find_lenders(line, [loan])) == (char, [:not_in_line])
   }
+}
+
+test "no other wording is anonymous" {
+  name = each("Vane private collection", "Private collection of Ada", "Ada, Anonymous", "Anon.")
+  loan = Exhibition { title: "Salon", span: Span {}, lender: name }
+  expect find_lenders([Entry { name }], [loan]) == [:entry(0)]
+}
+
+const readme: [u8] = embed "../README.md"
+
+test "README.md lists every anonymous lender" {
+  for name in anonymous_names { expect readme.contains("`{name}`") }
 }

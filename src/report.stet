@@ -121,6 +121,7 @@ fn showing_lines(showing: Showing, index: Size) -> List<Text> {
   use = match showing.lender {
     :entry(holder) => " (entry {holder + 1})."
     :unnamed => ", so it narrows nothing."
+    :anonymous => ", who isn't identified, so it narrows nothing."
     :not_in_line => ", who isn't in the line, so it narrows nothing."
     :several(_) => ", who has more than one entry, so it narrows nothing."
   }

@@ -54,7 +54,8 @@ pub fn sightings_of(timeline: Timeline) -> List<Sighting?> {
 
 spec fn Sighting.suits(self, showing: Showing, stays: [Stay]) -> Bool {
   match self {
-    :in_gap(next) => showing.lender is :unnamed | :not_in_line and is_gap_before(next, stays)
+    :in_gap(next) =>
+      showing.lender is :unnamed | :anonymous | :not_in_line and is_gap_before(next, stays)
     :lender_left_out(first, last) =>
       showing.lender is :not_in_line and coverage.are_joined_owners(first, last, stays)
     :outside_lender_entries => showing.lender is :several(_)
@@ -121,7 +122,7 @@ fn sighting_of(showing: Showing, stays: [Stay], gaps: [Stretch], owned: [Stretch
       :outside_lender_entries
     }
     :not_in_line => meaning_among(owned, showing) else meaning_among(gaps, showing)
-    :unnamed => meaning_among(gaps, showing)
+    :unnamed | :anonymous => meaning_among(gaps, showing)
   }
 }
 
