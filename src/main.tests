@@ -355,3 +355,60 @@ test "an anonymous loan is placed like one with no lender" with scenarios {
 
   expect_printed("timeline", works, printed)
 }
+
+test "a father's loan doesn't narrow the dates of his son" with scenarios {
+  works = """
+    work: Damsons
+    line: John Keel, 1900; John Keel, Jr., London, around 1930 to 1960.
+    exhibition: 1928 | Winter Salon | John Keel
+    exhibition: 1933 | Spring Salon | John Keel Jr.
+    """
+
+  printed = """
+    Damsons
+      Nothing is recorded before this.
+      1. Owner: John Keel
+         from   1900
+         until  between 1928 and 1933 (no date is written)
+                  not before 1928, since John Keel lent it to Winter Salon in 1928 (exhibition 1)
+                  not after 1933, since John Keel Jr. lent it to Spring Salon in 1933 (exhibition 2)
+      | direct transfer
+      2. Owner: John Keel, Jr., London
+         from   between 1928 and 1933 (written: around 1930)
+                  not before 1928, since John Keel lent it to Winter Salon in 1928 (exhibition 1)
+                  not after 1933, since John Keel Jr. lent it to Spring Salon in 1933 (exhibition 2)
+         until  1960
+      Nothing is recorded after this.
+      Exhibition 1: Winter Salon, 1928
+         Lent by John Keel (entry 1).
+      Exhibition 2: Spring Salon, 1933
+         Lent by John Keel Jr. (entry 2).
+    """
+
+  expect_printed("timeline", works, printed)
+}
+
+test "compare shows where the old reader takes a suffix for a place" with scenarios {
+  works = """
+    work: Rosehips
+    line: "John D. Keel", III, Esq., 1900; [Roux & Co., Ltd., London, 1910].
+    work: Haws
+    line: Ada Vane, Denver, Co., 1900; Ben Roe, "Jr.", 1910; Cy Frey, "March", 1920; Dee Orsk, March.
+    """
+
+  printed = """
+    Rosehips
+      Entry 1 differs.
+        old: owner "John D. Keel" of "III, Esq.", 1900, from an unknown source
+        new: owner "John D. Keel, III, Esq.", 1900, from an unknown source
+      Entry 2 differs.
+        old: dealer "Roux & Co." of "Ltd., London", 1910, by direct transfer
+        new: dealer "Roux & Co., Ltd." of "London", 1910, by direct transfer
+      Both would agree on: "John D. Keel, III, Esq.", 1900; ["Roux & Co., Ltd.", London, 1910].
+
+    Haws
+      Both readers find the same 4 entries.
+    """
+
+  expect_printed("compare", works, printed, exit_code: 1)
+}
