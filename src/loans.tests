@@ -13,7 +13,7 @@ table Letter    | forms: Str {
   and_sign      | "&"
 }
 
-const marks = " \t\u{a0}\u{3000}\u{200b}\u{ad}\u{200e}.\"'“”„‘’«»「」[]()"
+const marks = " \t\u{a0}\u{3000}\u{200b}\u{ad}\u{200e}.,\"'“”„‘’«»「」[]()"
 
 type Name = List<Letter> where 1 <= it.size <= 3
 

@@ -27,6 +27,7 @@ table Word   | text: Str {
   initial    | "É"
   title      | "Dr"
   suffix     | "Co"
+  numeral    | "III"
   circa      | "c"
   until      | "until"
   year       | "1920"

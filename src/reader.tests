@@ -1,5 +1,6 @@
 import sim
 import ./dates { Date }
+import ./old_module { OldModule }
 
 test "a line has owners, dealers, transfers and gaps" {
   expect read_line("Ada Vane, Ghent, Belgium, 1888; [Galerie Roux, until c. 1900]. Ben Keel.") == [
@@ -196,4 +197,59 @@ test "a full stop that follows no word of a name or a place is still a gap" {
 test "a space after a full stop keeps it from its word" {
   expect read_line(each("Ada, Mass. ; Ben", "Ada, Mass. , 1900", "Ada. . Ben")) fails :blank_field
   expect read_line(each("Roe & c. , Paris", "[Roe & c. ]")) fails :bad_words("Roe & c.")
+}
+
+const after_names = "{like_co} II III IV"
+
+fn draw_suffix() -> Text { draw(after_names) + sim.one_of(["", "."]) }
+
+// These only look like a suffix.
+const near_suffixes = "jr JR. Junior I V. Co-op"
+
+type Few = Int where 0 <= it <= 3
+
+test "a name has the suffixes that follow it, and the rest is its place" (
+  suffix_count: Few,
+  place_count: Few,
+  holder: Holder,
+) {
+  var entry = Entry { name: sim.one_of(["Ben Roe", "Co", "III"]), role: holder.role }
+  var text = sim.one_of([copy entry.name, "\"{entry.name}\""])
+  for _ in 0..suffix_count {
+    suffix = draw_suffix()
+    entry.name.add(", {suffix}")
+    text.add(sim.one_of([",", ", ", ",\u{a0}"]) + suffix)
+  }
+
+  var places = List<Text>()
+  for index in 0..place_count {
+    is_suffix = Sim.below(2) == 0
+    place = if is_suffix { draw_suffix() } else { draw("Ghent {near_suffixes}") }
+    needs_quotes = is_suffix and index == 0
+    text.add(if needs_quotes or Sim.below(3) == 0 { ", \"{place}\"" } else { ", {place}" })
+    places.push(place)
+  }
+
+  entry.place = places.join(", ")
+  if holder.is_dated {
+    entry.span.start = Date { year: 1900 }
+    text.add(", 1900")
+  }
+
+  if holder.role == :dealer { text = "[{text}]" }
+  mark = if holder.link == :direct { ";" } else { "." }
+  expect read_line("{text}{mark} Ada.") == [entry, Entry { name: "Ada", link: holder.link }]
+}
+
+test "every suffix joins a name, and Python writes it as a name or a place so that it stays one" {
+  stop = each("", ".")
+  for word in after_names.words() {
+    suffix = "{word}{stop}"
+    expect read_line("Ada, {suffix}, Ghent") == [Entry { name: "Ada, {suffix}", place: "Ghent" }]
+
+    written = [Entry { name: "Ada, {suffix}" }, Entry { name: suffix, place: suffix }]
+    line = OldModule.write_line(written)
+    expect read_line(line) == written
+    expect OldModule.split_line(line) == written
+  }
 }
