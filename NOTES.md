@@ -7,8 +7,7 @@
 2. Should a gap after a short word that isn't listed be refused? `Cmdr. John Keel` and
    `Ada Vane, Ph.D., Ghent` each gain an owner and a gap, and the timeline gives no warning. Refusing
    them would also refuse `Ada. Ben`. The gallery could add its own words to the list instead.
-3. Should a field that looks like part of a name or a date be refused as a place? Today
-   `John Keel, Jr., 1930` is John Keel of "Jr.", so his father's loans are taken for his.
+3. Should a field that looks like part of a date be refused as a place? Today
    `Ben, May, 1920` and `Ben, circa, 1920` are Ben of "May" or "circa", in just 1920.
 4. Can a loan span two neighbouring entries of its lender? With
    `[Roux, 1900 to 1910]; Roux, 1910 to 1920`, Roux's loan from 1909 to 1911 is called a
@@ -50,8 +49,9 @@
 - Each date is reported against the date that contradicts it most on either side, so mending one
   contradiction can reveal a smaller one.
 - A lender had the work for the whole exhibition. Lenders are matched to entries by name, ignoring
-  case, spacing, full stops, quotes, apostrophes, brackets and invisible characters. So `US Trust`
-  is `U.S. Trust`, and `Al Keel` is `A. L. Keel`. Accents and hyphens count.
+  case, spacing, commas, full stops, quotes, apostrophes, brackets and invisible characters. So
+  `US Trust` is `U.S. Trust`, and `Al Keel` is `A. L. Keel`. Accents, digits and hyphens count, and
+  so does a suffix, so `Roux & Co.` isn't `Roux & Co., Ltd.`.
 - An exhibition narrows dates only if its lender has exactly one entry. Any other is said to fall in
   a gap if it was certainly open on at least one day of it, and never closes that gap. It's a
   contradiction if its lender is identified but isn't in the line, and the line has an owner for
@@ -62,6 +62,7 @@
   accounts for no time, so `Ada, 1900 to 1920; Ben, 1925` has no owner for 1922.
 - A line that can't be read is reported, and the other works are still printed. A mistake in the
   catalogue's own layout stops the run before anything is printed.
+- II, III and IV aren't abbreviations, so `John Keel, III. Ben` has a gap.
 - A date, a closing bracket and a closing quote aren't words of a name or a place, and keep no full
   stop. So `Ada, 1900.; Ben`, `[Roux].; Ben` and `"Ada".; Ben` are refused.
 - An unquoted name or place can end in "c.", as in `Roe & c., Paris`. Anywhere else it's for dates.

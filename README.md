@@ -68,8 +68,18 @@ limits:
 - A name made only of titles and initials needs quotes, or a gap after it is read as part of a longer
   name. Write `"Col". Ben Roe` or `"Mr. B.". Ben Roe`. So does a place that's only St, Mt or Ft.
 
+### Fields that aren't places
+An unquoted field right after the name joins it if it's just Co, Ltd, Inc, Jr, Sr, Bros, Esq, Bt,
+Cie, II, III or IV, with or without a full stop. Several can follow in a row, so
+`"John D. Keel", III, Esq., London` is "John D. Keel, III, Esq." of London. A quoted field, or one
+after a place, stays a place, as in `Ada Vane, Denver, Co.`.
+
+Capitals are as shown, and other wordings aren't recognised. So `John Keel, Junior` is John Keel of
+"Junior", unless the whole name is in quotes.
+
 ### Lenders
-A lender is matched to the entries by name, ignoring case, spacing, full stops, quotes and brackets.
+A lender is matched to the entries by name, ignoring case, spacing, commas, full stops, quotes and
+brackets. So `John Keel Jr.` is `John Keel, Jr.`, and `John Keel` is someone else.
 
 A lender is anonymous if its text before any comma is `Private collection`, `Private collector`,
 `Anonymous`, `Anonymous lender` or `Unknown`, compared in the same way. It matches no entry, and its

@@ -21,6 +21,8 @@ ABBREVIATIONS = set("c Mr Mrs Ms Dr St Mme Mlle Prof Rev Co Ltd Inc Jr Sr Bros".
 QUOTED_ENDINGS = ABBREVIATIONS | set(
     "Capt Col Gen Maj Lt Adm Hon Rt Messrs Wm Thos Geo Chas Mt Ft Esq Bt Cie".split()
 )
+# The new reader joins these to the name before them, as it does "Jr" and the other suffixes above.
+NUMERALS = ("II", "III", "IV")
 
 DATE = re.compile(
     r"(?:(before|after|around|c\.) )?(?:(?:([0-9]{1,2}) )?(%s) )?([12][0-9]{3})" % "|".join(MONTHS)
@@ -66,7 +68,7 @@ def write_line(entries):
 def _write_entry(entry):
     fields = [_write_words(entry.name)]
     if entry.place:
-        fields.append(_write_words(entry.place))
+        fields.append(_write_place(entry))
     if entry.start and entry.end:
         fields.append(f"{_write_date(entry.start)} to {_write_date(entry.end)}")
     elif entry.start:
@@ -76,6 +78,10 @@ def _write_entry(entry):
 
     text = ", ".join(fields)
     return f"[{text}]" if entry.is_dealer else text
+
+
+def _write_place(entry):
+    return f'"{entry.place}"' if entry.place in NUMERALS else _write_words(entry.place)
 
 
 def _write_words(words):

@@ -85,7 +85,7 @@ fn name_key(name: Str) -> Text {
 fn is_ignored(char: Char) -> Bool {
   char.is_space()
     or unicode.is_default_ignorable(char)  // This can't be seen, like a soft hyphen.
-    or char is '.' | '"' | '\''
+    or char is '.' | ',' | '"' | '\''
     or unicode.category(char).label is "Ps" | "Pe" | "Pi" | "Pf"  // Brackets and curly quotes.
 }
 

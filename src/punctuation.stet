@@ -13,6 +13,9 @@ const titles: List<Text> = [
 const place_titles: List<Text> = ["St", "Mt", "Ft"]  // These can begin a place as well as a name.
 const suffixes: List<Text> = ["Co", "Ltd", "Inc", "Jr", "Sr", "Bros", "Esq", "Bt", "Cie"]
 
+// These aren't abbreviations, so the full stop in "Henry IV. Ben" is a gap.
+const numerals: List<Text> = ["II", "III", "IV"]
+
 // The full stop after `word` may be a gap, or part of a name.
 pub data DoubtfulStop { word: Text }
 
@@ -83,6 +86,12 @@ fn after_stop(before: Str, after: Str, position: Position) -> Position {
 
 fn is_prefix(word: Str) -> Bool {
   is_initial(word) or titles.has(word) or place_titles.has(word)
+}
+
+// Says whether a field belongs to the name before it, as in "John Keel, Jr.".
+pub fn is_name_suffix(field: Str) -> Bool {
+  word = unicode.trim(field).trim_suffix(".")
+  suffixes.has(word) or numerals.has(word)
 }
 
 // Says whether a field has a "c." that may hide a gap, since `entry_ends` never takes it for one.

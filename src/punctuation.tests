@@ -76,6 +76,16 @@ test "Python writes a gap after any abbreviation so that both readers find it" {
   }
 }
 
+test "Python quotes a place that would join the name" {
+  for place in suffixes + numerals {
+    expect OldModule.write_line([Entry { name: "Ada", place }]) == "Ada, \"{place}\"."
+  }
+}
+
+test "the full stop after a numeral is still a gap" {
+  expect marked("Henry IV. Ben, III. Cy, II., Ghent") == "Henry IV| Ben, III| Cy, II., Ghent"
+}
+
 const readme: [u8] = embed "../README.md"
 
 test "README.md lists every abbreviation" {

@@ -111,8 +111,11 @@ fn read_entry(text: Str, link: Link) -> Entry {
     span = dates.read_span(last) else fail Refusal.bad_dates(last)
   }
 
-  name = read_words(fields[0])
-  place = fields[1..].map(field => read_words(field)).join(", ")
+  words = fields.map(field => read_words(field))
+  var name_end = 1
+  while name_end < fields.size and punctuation.is_name_suffix(fields[name_end]) { name_end += 1 }
+  name = words[..name_end].join(", ")
+  place = words[name_end..].join(", ")
   Entry { name, place, role, link, span }
 }
 

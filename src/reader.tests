@@ -238,7 +238,13 @@ test "a name has the suffixes that follow it, and the rest is its place" (
 
   if holder.role == :dealer { text = "[{text}]" }
   mark = if holder.link == :direct { ";" } else { "." }
-  expect read_line("{text}{mark} Ada.") == [entry, Entry { name: "Ada", link: holder.link }]
+  line = "{text}{mark} Ada."
+  last_field = unicode.trim(text.cut_last(',').1 else text)
+  if holder.link == :gap and (like_co.words().has(last_field) or last_field == "I") {
+    expect read_line(line) fails :doubtful_stop(_)  // As in "Roe, Co. Ada" or "Roe, I. Ada".
+  } else {
+    expect read_line(line) == [entry, Entry { name: "Ada", link: holder.link }]
+  }
 }
 
 test "every suffix joins a name, and Python writes it as a name or a place so that it stays one" {
