@@ -412,3 +412,22 @@ test "compare shows where the old reader takes a suffix for a place" with scenar
 
   expect_printed("compare", works, printed, exit_code: 1)
 }
+
+test "a place that may be part of the date is refused" with scenarios {
+  works = """
+    work: Olives
+    line: Ada Vane, 1900; Ben Roe, circa, 1920.
+    work: Capers
+    line: Ada Vane, 1900; [Roux, Paris, May, 1920].
+    """
+
+  printed = """
+    Olives
+      UNREADABLE: "circa" may be a place or part of the date, so rewrite the date or put that place in quotes
+
+    Capers
+      UNREADABLE: "May" may be a place or part of the date, so rewrite the date or put that place in quotes
+    """
+
+  expect_printed("timeline", works, printed, exit_code: 1)
+}
