@@ -1,4 +1,5 @@
 import sim
+import time
 import ./dates { Date }
 import ./old_module { OldModule }
 
@@ -254,6 +255,42 @@ test "every suffix joins a name, and Python writes it as a name or a place so th
     expect read_line("Ada, {suffix}, Ghent") == [Entry { name: "Ada, {suffix}", place: "Ghent" }]
 
     written = [Entry { name: "Ada, {suffix}" }, Entry { name: suffix, place: suffix }]
+    line = OldModule.write_line(written)
+    expect read_line(line) == written
+    expect OldModule.split_line(line) == written
+  }
+}
+
+const date_words = "circa ca. {time.month_names.join(" ")}"
+
+// These only look like part of a date.
+const near_date_words = "Circa ca CA. circa. may MAY May. Mar Mayfair"
+
+test "a place is refused only if it's an unquoted word of a date, right before the dates" {
+  before = each("Ben,", "Ben, Ghent, ", "Ben, Jr.,\u{a0}")
+  when = each("1920", "until 1920", "c. 2 May 1920 to 1930")
+  (open, close) = each(("", ""), ("[", "]"))
+  for word in "{date_words} {near_date_words}".words() {
+    for rest in ["\"{word}\", {when}", "{word}, Kent, {when}", "{word}"] {
+      expect read_line("{open}{before}{rest}{close}; Ada")[0].place.contains(word)
+    }
+
+    line = "{open}{before}{word}, {when}{close}"
+    if date_words.words().has(word) {
+      expect ("{read_line(line)}" catch e { e.explain() }).starts_with("\"{word}\" may be a place")
+    } else {
+      expect read_line(line)[0].place.ends_with(word)
+    }
+
+    expect read_line("{open}{word}, {when}{close}")[0].name == word
+  }
+}
+
+test "Python writes any word of a date as a name or a place so that it stays one" {
+  date = Date { year: 1920 }
+  span = each(Span {}, Span { start: date }, Span { end: date }, Span { start: date, end: date })
+  for word in date_words.words() {
+    written = [Entry { name: word, span }, Entry { name: "Ada", place: word, span }]
     line = OldModule.write_line(written)
     expect read_line(line) == written
     expect OldModule.split_line(line) == written
