@@ -7,9 +7,7 @@
 2. Should a gap after a short word that isn't listed be refused? `Cmdr. John Keel` and
    `Ada Vane, Ph.D., Ghent` each gain an owner and a gap, and the timeline gives no warning. Refusing
    them would also refuse `Ada. Ben`. The gallery could add its own words to the list instead.
-3. Should a field that looks like part of a date be refused as a place? Today
-   `Ben, May, 1920` and `Ben, circa, 1920` are Ben of "May" or "circa", in just 1920.
-4. Can a loan span two neighbouring entries of its lender? With
+3. Can a loan span two neighbouring entries of its lender? With
    `[Roux, 1900 to 1910]; Roux, 1910 to 1920`, Roux's loan from 1909 to 1911 is called a
    contradiction, since it fits neither entry, though Roux had the work throughout.
 
@@ -21,7 +19,8 @@
 5. Narrowing never rules out a day that the records allow.
 6. Dates that contradict each other are reported, and a disputed date never narrows another.
 7. Whenever the old reader and the new one read a line differently, the comparison says so.
-8. Whatever the gallery's writer writes is read back as the same entries by both readers.
+8. Whatever the gallery's writer writes is read back as the same entries by both readers, even a
+   place called "March" or "III".
 9. A listed title at the start of a name, or a full stop just before a comma, never makes an owner
    or a gap.
 10. An anonymous lender never narrows a date or shortens a gap.
@@ -69,6 +68,7 @@
 - No name or place can hold a semicolon, a bracket or a double quote, even inside quotes.
 - The old reader doesn't learn new abbreviations, so the comparison shows where it takes a title for
   an owner. The writer quotes a name or a place that ends in any that either reader knows.
+- The writer also quotes a place that would join the name, or be refused as part of the date.
 - The writer refuses a date that wouldn't be read back, such as the year 999 or a day with no month.
 - The comparison goes by position. Where the readers differ and both accept the line, it offers the
   line as Python would write the new reader's entries, if both then read that the same.

@@ -74,8 +74,13 @@ Cie, II, III or IV, with or without a full stop. Several can follow in a row, so
 `"John D. Keel", III, Esq., London` is "John D. Keel, III, Esq." of London. A quoted field, or one
 after a place, stays a place, as in `Ada Vane, Denver, Co.`.
 
-Capitals are as shown, and other wordings aren't recognised. So `John Keel, Junior` is John Keel of
-"Junior", unless the whole name is in quotes.
+A line is refused if an unquoted place right before the dates is just `circa`, `ca.` or a month's
+full name, since that may be part of the date. Write `Ben, May 1920` for the month, and
+`Ben, "March", 1920` for the town.
+
+In both lists, capitals are as shown, and other wordings aren't recognised. So `John Keel, Junior`
+is John Keel of "Junior", and `Ben, Circa, 1920` is Ben of "Circa", in just 1920. The old reader
+takes all of these fields for places, and `compare` shows the difference.
 
 ### Lenders
 A lender is matched to the entries by name, ignoring case, spacing, commas, full stops, quotes and

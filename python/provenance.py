@@ -81,7 +81,11 @@ def _write_entry(entry):
 
 
 def _write_place(entry):
-    return f'"{entry.place}"' if entry.place in NUMERALS else _write_words(entry.place)
+    # The new reader refuses a place that may be part of the date after it.
+    may_belong_to_date = (entry.start or entry.end) and entry.place in ["circa", "ca.", *MONTHS]
+    if entry.place in NUMERALS or may_belong_to_date:
+        return f'"{entry.place}"'
+    return _write_words(entry.place)
 
 
 def _write_words(words):

@@ -23,6 +23,10 @@ class ProvenanceTest(unittest.TestCase):
             self.assertEqual(write_line(entries), f'"{words}". Ada, "{words}". Ben.')
             self.assertEqual(split_line(write_line(entries)), entries)
 
+    def test_a_month_or_a_numeral_is_quoted_only_where_it_would_be_misread(self):
+        entries = [Entry("May", "March", start=Date(1920)), Entry("III", "III"), Entry("Ada", "May")]
+        self.assertEqual(write_line(entries), 'May, "March", 1920. III, "III". Ada, May.')
+
     def test_abbreviations_are_not_gaps(self):
         self.assertEqual(
             split_line("Dr. J. Keel, St. Ives, c. 1900."),

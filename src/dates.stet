@@ -40,6 +40,12 @@ pub fn begins_like_date(text: Str) -> Bool {
   unicode.words(text).first() is some(word) and (word == "until" or qualifier_for(word) != :exact)
 }
 
+// Says whether a word may be meant for the date after it, as in "circa, 1920" or "May, 1920". The
+// writer in python/provenance.py has to know these too.
+pub fn may_belong_to_date(word: Str) -> Bool {
+  word is "circa" | "ca." or time.month_names.has(word)
+}
+
 table qualifier_for(word: Str) -> Qualifier {
   "before"         => :before
   "after"          => :after

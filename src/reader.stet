@@ -8,6 +8,7 @@ import ./punctuation
 // Why a line was refused. Each text is the part of the line that's at fault.
 pub type Refusal =
   | doubtful_stop(Text)
+  | doubtful_place(Text)
   | blank_field
   | stray_bracket(Text)
   | bad_dates(Text)
@@ -17,6 +18,7 @@ pub fn Refusal.explain(self) -> Text {
   match self {
     :doubtful_stop(word) =>
       "the full stop in \"{word}.\" may or may not be a gap, so put that name or place in quotes"
+    :doubtful_place(word) => "\"{word}\" may be a place or part of the date, so rewrite the date or put that place in quotes"
     :blank_field => "a name or a place is missing"
     :stray_bracket(text) => "brackets have to enclose one whole entry: {text}"
     :bad_dates(text) => "these aren't dates, and such a place would need quotes: {text}"
@@ -114,6 +116,12 @@ fn read_entry(text: Str, link: Link) -> Entry {
   words = fields.map(field => read_words(field))
   var name_end = 1
   while name_end < fields.size and punctuation.is_name_suffix(fields[name_end]) { name_end += 1 }
+
+  before_dates = unicode.trim(fields[fields.size - 1])
+  if span != Span {} and name_end < fields.size and dates.may_belong_to_date(before_dates) {
+    fail Refusal.doubtful_place(before_dates)
+  }
+
   name = words[..name_end].join(", ")
   place = words[name_end..].join(", ")
   Entry { name, place, role, link, span }
