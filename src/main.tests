@@ -431,3 +431,48 @@ test "a place that may be part of the date is refused" with scenarios {
 
   expect_printed("timeline", works, printed, exit_code: 1)
 }
+
+test "a loan can span two entries of its lender, but not a gap" with scenarios {
+  works = """
+    work: Lemons
+    line: [Roux, 1900 to 1910]; Roux, 1910 to 1920.
+    exhibition: 1909 to 1911 | Winter Salon | Roux
+    work: Melons
+    line: [Roux, 1900 to 1910]. Roux, 1910 to 1920.
+    exhibition: 1909 to 1911 | Winter Salon | Roux
+    """
+
+  printed = """
+    Lemons
+      Nothing is recorded before this.
+      1. Dealer, not owner: Roux
+         from   1900
+         until  1910
+         The line doesn't say who owned it then.
+      | direct transfer
+      2. Owner: Roux
+         from   1910
+         until  1920
+      Nothing is recorded after this.
+      Exhibition 1: Winter Salon, 1909 to 1911
+         Lent by Roux, who has more than one entry, so it narrows nothing.
+
+    Melons
+      Nothing is recorded before this.
+      1. Dealer, not owner: Roux
+         from   1900
+         until  1910
+         The line doesn't say who owned it then.
+      : GAP. Nothing records how it reached Roux.
+      :   possibly undocumented: 1910
+      2. Owner: Roux
+         from   1910
+         until  1920
+      Nothing is recorded after this.
+      Exhibition 1: Winter Salon, 1909 to 1911
+         Lent by Roux, who has more than one entry, so it narrows nothing.
+         CONTRADICTION: none of this lender's entries covers that time.
+    """
+
+  expect_printed("timeline", works, printed, exit_code: 1)
+}
