@@ -153,9 +153,12 @@ pub fn Model.sighting(self, exhibition: Int) -> Sighting? {
 
   open = Days { first: opening.known.last, last: closing.known.first }
   if lenders.size > 1 {
-    may_fit = lenders.any(holder => {
-      @events[2 * holder].known.first <= open.first
-        and open.last <= @events[2 * holder + 1].known.last
+    may_fit = lenders.any(first => {
+      var end = first + 1
+      while lenders.has(end) and @is_direct(end) { end += 1 }
+      together = lenders.filter(holder => first <= holder < end)
+      together.any(holder => @events[2 * holder].known.first <= open.first)
+        and together.any(holder => open.last <= @events[2 * holder + 1].known.last)
     })
 
     return if may_fit { none } else { :outside_lender_entries }

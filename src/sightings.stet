@@ -27,7 +27,7 @@ pub fn sightings_of(timeline: Timeline) -> List<Sighting?> {
       every index, found in result {
         showing = timeline.showings[index]
         if found is some(sighting) and could_be_open(showing, opened, closed) {
-          sighting.is_true(showing, opened, closed, days, timeline.stays.size)
+          sighting.is_true(showing, opened, closed, days, timeline.stays)
         }
       }
     }
@@ -76,14 +76,24 @@ spec fn Sighting.is_true(
   opened: Int,
   closed: Int,
   days: [Int],
-  entry_count: Int,
+  stays: [Stay],
 ) -> Bool {
   if self is not :outside_lender_entries {
-    return any day in opened..=closed { @is_true_on(day, days, entry_count) }
+    return any day in opened..=closed { @is_true_on(day, days, stays.size) }
   }
 
-  showing.lender is :several(holders) and every holder in holders {
-    opened < history.began(holder, days) or history.ended(holder, days) < closed
+  showing.lender is :several(holders) and every first in holders, last in holders {
+    if count_together(first, last, holders, stays) {
+      opened < history.began(first, days) or history.ended(last, days) < closed
+    }
+  }
+}
+
+// Both are the same entry, or only the lender's entries and undisputed semicolons are between them.
+// They can be in either order, since an owner's time may outlast that of the dealer who follows.
+spec fn count_together(one: Int, other: Int, holders: [Size], stays: [Stay]) -> Bool {
+  every at in min(one, other) + 1..=max(one, other) {
+    holders.has(at) and at < stays.size and stays[at].arrival is :direct
   }
 }
 

@@ -1,6 +1,7 @@
 import ./catalogue { Exhibition }
-import ./dates
+import ./dates { Date, Span }
 import ./drawn { draw_work }
+import ./model as plain { Model }
 import ./reader
 
 fn sighting(line: Str, when: Str, lender: Text?) -> Sighting? {
@@ -52,6 +53,24 @@ test "a dispute elsewhere doesn't hide that an owner had the work" {
     == :lender_left_out(1, 2)
   expect sighting("Dee, 1900 to 1890; Ada, until 1910; Ben, until 1920.", "1915", "Cy")
     == :lender_left_out(1, 2)
+}
+
+// Few names and long loans make many of these span several entries of their lender.
+test "a loan that fits none of its lender's entries is found as the model finds it" {
+  seed = each(0..drawn.count)
+  var work = draw_work(seed)
+  for edit entry in work.entries {
+    if entry.name != "Ben" { entry.name = "Ada" }
+  }
+
+  work.exhibitions = List.filled_by(4, index => {
+    year = 1898 + (seed + 9 * index) % 36
+    span = Span { start: Date { year }, end: Date { year: year + 4 * index } }
+    Exhibition { title: "Salon", span, lender: "Ada" }
+  })
+
+  model = Model.of(work)
+  expect sightings_of(work.timeline()) == List.filled_by(4, index => model.sighting(index))
 }
 
 fn all_lent_by(work: drawn.Work, lender: Text?) -> Timeline {
