@@ -7,9 +7,6 @@
 2. Should a gap after a short word that isn't listed be refused? `Cmdr. John Keel` and
    `Ada Vane, Ph.D., Ghent` each gain an owner and a gap, and the timeline gives no warning. Refusing
    them would also refuse `Ada. Ben`. The gallery could add its own words to the list instead.
-3. Can a loan span two neighbouring entries of its lender? With
-   `[Roux, 1900 to 1910]; Roux, 1910 to 1920`, Roux's loan from 1909 to 1911 is called a
-   contradiction, since it fits neither entry, though Roux had the work throughout.
 
 ## Rules that must always hold
 1. A gap is never presented as a direct transfer.
@@ -24,6 +21,8 @@
 9. A listed title at the start of a name, or a full stop just before a comma, never makes an owner
    or a gap.
 10. An anonymous lender never narrows a date or shortens a gap.
+11. A loan is never said to fit none of its lender's entries if that lender may have had the work
+    throughout, in consecutive entries joined by direct transfers.
 
 ## Other rules
 - A plain date allows any day of its year or month. Years run from 1000 to 2999, and months are

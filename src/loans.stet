@@ -7,7 +7,10 @@ import ./history
 import ./narrowing { Order, keeps_orders }
 
 // Only an exhibition with exactly one matching entry is evidence for a date.
-pub type Lender = unnamed | anonymous | not_in_line | entry(Size) | several(Frozen<List<Size>>)
+pub type Lender = unnamed | anonymous | not_in_line | entry(Size) | several(Frozen<Holders>)
+
+// The entries that have one name, in the line's order.
+pub type Holders = List<Size> where every at in 1..it.size { it[at - 1] < it[at] }
 
 // Each of these may be anyone. README.md lists them too.
 const anonymous_names: List<Text> = [
@@ -67,6 +70,14 @@ spec fn lists_all_named(holders: [Size], key: Str, entries: [Entry], count: Int)
     and every at, entry in entries {
       if at < count and name_key(entry.name) == key { holders.has(at) }
     }
+}
+
+pub proof fn holders_rise(holders: Holders, count: Size) {
+  require count <= holders.size
+
+  claim every later in 0..count, earlier in 0..later { holders[earlier] < holders[later] }
+
+  if count > 0 { holders_rise(holders, count - 1) }
 }
 
 // The list is frozen so that all of one lender's exhibitions share it.

@@ -2,6 +2,7 @@
 // nothing, but one may be a lead for a gap, or may show that the line is wrong.
 import ./coverage
 import ./history
+import ./loans { Holders }
 import ./ranges { Range }
 import ./timeline { Showing, Stay, Timeline, fits_stays }
 
@@ -128,7 +129,7 @@ fn sighting_of(showing: Showing, stays: [Stay], gaps: [Stretch], owned: [Stretch
   match showing.lender {
     :entry(_) => none
     :several(holders) => {
-      if holders.any(holder => may_cover(stays[holder], showing)) { return none }
+      if may_cover(holders, stays, showing) { return none }
       :outside_lender_entries
     }
     :not_in_line => meaning_among(owned, showing) else meaning_among(gaps, showing)
@@ -136,9 +137,69 @@ fn sighting_of(showing: Showing, stays: [Stay], gaps: [Stretch], owned: [Stretch
   }
 }
 
-fn may_cover(stay: Stay, showing: Showing) -> Bool {
+// Says whether the lender may have had the work throughout, in entries that count together.
+fn may_cover(holders: Holders, stays: [Stay], showing: Showing) -> Bool {
+  // **A lender's joined entries count together, and no others do.**
+  claim result == any first in holders, last in holders {
+    may_cover_together(first, last, holders, stays, showing)
+  }
+
+  claim result or every holder in holders { holder < stays.size }
+
+  var reaches_opening = false, reaches_closing = false
+  for at, holder in holders {
+    invariant every done in holders[..at] { done < stays.size }
+    invariant reaches_opening == any done in holders[..at] {
+      count_together(done, holders[at - 1], holders, stays)
+        and may_begin_in_time(stays[done], showing)
+    }
+
+    invariant reaches_closing == any done in holders[..at] {
+      count_together(done, holders[at - 1], holders, stays)
+        and may_last_long_enough(stays[done], showing)
+    }
+
+    invariant every first in holders[..at], last in holders[..at] {
+      not may_cover_together(first, last, holders, stays, showing)
+    }
+
+    stay = stays[holder]
+    is_joined = at > 0 and holders[at - 1] == holder - 1 and stay.arrival is :direct
+    prove every done in holders[..at] {
+      count_together(done, holder, holders, stays)
+        == (is_joined and count_together(done, holders[at - 1], holders, stays))
+    } by {
+      loans.holders_rise(holders, holders.size)
+    }
+
+    reaches_opening = (is_joined and reaches_opening) or may_begin_in_time(stay, showing)
+    reaches_closing = (is_joined and reaches_closing) or may_last_long_enough(stay, showing)
+    if reaches_opening and reaches_closing { return true }
+  }
+
+  false
+}
+
+spec fn may_cover_together(
+  first: Size,
+  last: Size,
+  holders: [Size],
+  stays: [Stay],
+  showing: Showing,
+) -> Bool {
+  first < stays.size
+    and last < stays.size
+    and count_together(first, last, holders, stays)
+    and may_begin_in_time(stays[first], showing)
+    and may_last_long_enough(stays[last], showing)
+}
+
+fn may_begin_in_time(stay: Stay, showing: Showing) -> Bool {
   not ranges.is_crossed(stay.start.range.earliest, showing.opening.range.latest)
-    and not ranges.is_crossed(showing.closing.range.earliest, stay.end.range.latest)
+}
+
+fn may_last_long_enough(stay: Stay, showing: Showing) -> Bool {
+  not ranges.is_crossed(showing.closing.range.earliest, stay.end.range.latest)
 }
 
 // Finds a stretch that the exhibition was certainly open in.

@@ -33,6 +33,29 @@ test "a lender with two entries has to fit one of them" {
   expect sighting(two_runs, each("1890", "1940", "1915 to 1965"), "Ada") == :outside_lender_entries
 }
 
+test "a lender's entries count together if they follow each other directly" {
+  line = each(
+    "[Ada, 1900 to 1910]; Ada, 1910 to 1920.",
+    "Ada, 1900; ADA, 1908; Ada, 1912 to 1920.",
+    "[Ada, 1900]; Ada, 1910 to 1920; [Ada, 1911 to 1912].",
+    "Ada, 1850 to 1860. [Ada, 1900]; Ada, 1910; [Ada, 1911]; [Roux, 1912]; Ben, 1920.",
+  )
+
+  expect sighting(line, each("1905 to 1915", "1900 to 1920"), "Ada") is none
+  expect sighting(line, each("1899 to 1915", "1905 to 1921"), "Ada") == :outside_lender_entries
+}
+
+test "a gap, a disputed semicolon or anyone else's entry separates a lender's entries" {
+  line = each(
+    "Ada, 1900 to 1910. Ada, 1910 to 1920.",
+    "Ada, 1900 to 1909; Ada, 1911 to 1920.",
+    "Ada, 1900 to 1910; Ben; Ada, 1910 to 1920.",
+    "Ada, 1900 to 1910; [Roux]; Ada, 1910 to 1920.",
+  )
+
+  expect sighting(line, "1905 to 1915", "Ada") == :outside_lender_entries
+}
+
 test "an exhibition that contradicts itself isn't placed" {
   expect sighting(two_runs, "1945 to 1935", "Cy") is none
 }

@@ -25,6 +25,7 @@ save(
 )
 save("backward", "; ".join(f"{name(n)}, {2999 - n // 20}" for n in numbers))
 save("one_name", ". ".join(f"Ada, {1000 + n // 20}" for n in numbers), [(2500, "Ada")] * COUNT)
+save("joined", "; ".join(f"Ada, {1000 + n // 20}" for n in numbers), [("1000 to 2500", "Ada")] * COUNT)
 END
 
 # Takes a catalogue, the timeline's exit code, and a text with the number of lines that have it.
@@ -40,3 +41,4 @@ check many_works 0 ': GAP.' 20000
 check long_line 0 'Dealer, not owner' 13333
 check backward 1 '. Owner: ' 20000
 check one_name 0 'more than one entry' 20000
+check joined 0 'more than one entry' 20000
