@@ -7,6 +7,9 @@
 2. Should a gap after a short word that isn't listed be refused? `Cmdr. John Keel` and
    `Ada Vane, Ph.D., Ghent` each gain an owner and a gap, and the timeline gives no warning. Refusing
    them would also refuse `Ada. Ben`. The gallery could add its own words to the list instead.
+3. Should a lender be anonymous if its place follows without a comma? `Private collection (Paris)`
+   isn't a listed wording, so it's a name like any other. Commas are ignored in matching, so its
+   loan narrows the dates of the quoted name `"Private collection, Paris"`.
 
 ## Rules that must always hold
 1. A gap is never presented as a direct transfer.
@@ -55,6 +58,7 @@
   contradiction if its lender is identified but isn't in the line, and the line has an owner for
   that time, or if it fits none of its lender's entries. Such a contradiction marks no date as
   disputed.
+- An anonymous lender is printed as written, even in a contradiction of its exhibition's own dates.
 - The line has an owner for an exhibition's time if the exhibition was certainly open on a day that
   was certainly owned. A disputed date counts as it's written there. A semicolon that may be a gap
   accounts for no time, so `Ada, 1900 to 1920; Ben, 1925` has no owner for 1922.

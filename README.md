@@ -149,6 +149,7 @@ Comparing:
   exhibition and contradiction.
 - That a well-formed line is accepted, with the right names, places and dates, and that a full stop
   right before a comma never makes a gap.
+- Which fields join the name, and which are refused as part of a date.
 - That both readers recover whatever the Python module writes, and the module itself.
 - Reading the catalogue, and that no input makes the program panic or hang.
 
