@@ -7,9 +7,11 @@
 2. Should a gap after a short word that isn't listed be refused? `Cmdr. John Keel` and
    `Ada Vane, Ph.D., Ghent` each gain an owner and a gap, and the timeline gives no warning. Refusing
    them would also refuse `Ada. Ben`. The gallery could add its own words to the list instead.
-3. Should a lender be anonymous if its place follows without a comma? `Private collection (Paris)`
-   isn't a listed wording, so it's a name like any other. Commas are ignored in matching, so its
-   loan narrows the dates of the quoted name `"Private collection, Paris"`.
+3. Should `--held-by` be overruled by an outside loan that's not in the period? Only a lead keeps the
+   last hole, so `Wexcombe Museum, 1920` is DOCUMENTED for 1933 to 1945 even if Otto Frey lent the
+   work in 1932 or 1946. That loan suggests that the museum hasn't had it all along.
+4. Should a period that runs past today be refused? The audit doesn't know today's date, so with
+   `--held-by` it takes the current owner to have the work on future days too.
 
 ## Rules that must always hold
 1. A gap is never presented as a direct transfer.
@@ -26,6 +28,9 @@
 10. An anonymous lender never narrows a date or shortens a gap.
 11. A loan is never said to fit none of its lender's entries if that lender may have had the work
     throughout, in consecutive entries joined by direct transfers.
+12. A work is never called DOCUMENTED if its records, with `--held-by`, allow a day of its period
+    without a named owner.
+13. No named owner can have owned the work on a day listed under `certainly:`.
 
 ## Other rules
 - A plain date allows any day of its year or month. Years run from 1000 to 2999, and months are
@@ -53,15 +58,29 @@
   case, spacing, commas, full stops, quotes, apostrophes, brackets and invisible characters. So
   `US Trust` is `U.S. Trust`, and `Al Keel` is `A. L. Keel`. Accents, digits and hyphens count, and
   so does a suffix, so `Roux & Co.` isn't `Roux & Co., Ltd.`.
+- An entry with an anonymous name matches no lender, even if it's a dealer's. So the lender
+  `Private collection (Paris)` isn't in a line that has `"Private collection, Paris"`.
+- A name's first word ends at a space or a comma, and is compared as lenders are. So the owner
+  `"Probably, Cy Roe"` is unnamed, and `Probably-Roe` is named.
 - An exhibition narrows dates only if its lender has exactly one entry. Any other is said to fall in
   a gap if it was certainly open on at least one day of it, and never closes that gap. It's a
-  contradiction if its lender is identified but isn't in the line, and the line has an owner for
-  that time, or if it fits none of its lender's entries. Such a contradiction marks no date as
+  contradiction if its lender is identified but isn't in the line, and the line has a named owner
+  for that time, or if it fits none of its lender's entries. Such a contradiction marks no date as
   disputed.
 - An anonymous lender is printed as written, even in a contradiction of its exhibition's own dates.
-- The line has an owner for an exhibition's time if the exhibition was certainly open on a day that
-  was certainly owned. A disputed date counts as it's written there. A semicolon that may be a gap
-  accounts for no time, so `Ada, 1900 to 1920; Ben, 1925` has no owner for 1922.
+- The line has a named owner for an exhibition's time if the exhibition was certainly open on a day
+  that one certainly owned the work. A disputed date counts as it's written there. A semicolon that
+  may be a gap accounts for no time, so `Ada, 1900 to 1920; Ben, 1925` has no owner for 1922. Nor
+  does an unnamed owner, or a dealer who holds the work for one, and the entries cited include
+  neither.
+- As a lead, an exhibition runs from the first day of its first written date to the last day of its
+  last. So `1950` and `until 1950` are both just that year, and `before 1950` is any earlier day.
+- `--held-by` matches the last entry even if earlier entries have that name too. An anonymous NAME
+  matches nothing.
+- A period is backward only if it has no day, so `May 1940 to 1940` is May to December. It's checked
+  before the catalogue is read.
+- `made: before 1930` has no first day, so it cuts nothing, and no record is from before it. A
+  `made:` date narrows no other date.
 - A line that can't be read is reported, and the other works are still printed. A mistake in the
   catalogue's own layout stops the run before anything is printed.
 - II, III and IV aren't abbreviations, so `John Keel, III. Ben` has a gap.
