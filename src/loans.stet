@@ -1,9 +1,9 @@
 // Ties each exhibition to the entry that lent the work, where that's certain.
-import unicode
 import ./catalogue { Exhibition }
 import ./entries { Entry }
 import ./events
 import ./history
+import ./names { is_anonymous, name_key }
 import ./narrowing { Order, keeps_orders }
 
 // Only an exhibition with exactly one matching entry is evidence for a date.
@@ -11,13 +11,6 @@ pub type Lender = unnamed | anonymous | not_in_line | entry(Size) | several(Froz
 
 // The entries that have one name, in the line's order.
 pub type Holders = List<Size> where every at in 1..it.size { it[at - 1] < it[at] }
-
-// Each of these may be anyone. README.md lists them too.
-const anonymous_names: List<Text> = [
-  "Private collection", "Private collector", "Anonymous", "Anonymous lender", "Unknown",
-]
-
-const anonymous_keys: List<Text> = anonymous_names.map(name => name_key(name))
 
 pub fn find_lenders(entries: [Entry], exhibitions: [Exhibition]) -> List<Lender> {
   // **A loan is tied to an entry exactly when that's the only one with the lender's name,** and
@@ -83,21 +76,6 @@ pub proof fn holders_rise(holders: Holders, count: Size) {
 // The list is frozen so that all of one lender's exhibitions share it.
 fn lender_among(matches: [Size]) -> Lender {
   if matches is [only] { :entry(only) } else { :several(Frozen.of(copy matches)) }
-}
-
-// What follows a comma, as in "Private collection, Lyon", doesn't say who it is.
-fn is_anonymous(lender: Str) -> Bool { anonymous_keys.has(name_key(lender.cut(',').0)) }
-
-// Two spellings of one name have the same key, as "U.S. Trust" and "us trust" do.
-fn name_key(name: Str) -> Text {
-  unicode.name_key(unicode.split_where(name, is_ignored).join(""))
-}
-
-fn is_ignored(char: Char) -> Bool {
-  char.is_space()
-    or unicode.is_default_ignorable(char)  // This can't be seen, like a soft hyphen.
-    or char is '.' | ',' | '"' | '\''
-    or unicode.category(char).label is "Ps" | "Pe" | "Pi" | "Pf"  // Brackets and curly quotes.
 }
 
 // The exhibitions' spans are numbered after the entries', from `first_span`.

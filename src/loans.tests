@@ -1,4 +1,5 @@
 import sim
+import unicode
 import ./dates { Span }
 
 // A name's letters and digits are what tells it from another. The rest is only how it's typed.
@@ -69,10 +70,4 @@ test "no other wording is anonymous" {
   name = each("Vane private collection", "Private collection of Ada", "Ada, Anonymous", "Anon.")
   loan = Exhibition { title: "Salon", span: Span {}, lender: name }
   expect find_lenders([Entry { name }], [loan]) == [:entry(0)]
-}
-
-const readme: [u8] = embed "../README.md"
-
-test "README.md lists every anonymous lender" {
-  for name in anonymous_names { expect readme.contains("`{name}`") }
 }

@@ -1,0 +1,24 @@
+// Says when two names are the same, and when a name doesn't say who someone is.
+import unicode
+
+// Each of these may be anyone. README.md lists them too.
+const anonymous_names: List<Text> = [
+  "Private collection", "Private collector", "Anonymous", "Anonymous lender", "Unknown",
+]
+
+const anonymous_keys: List<Text> = anonymous_names.map(name => name_key(name))
+
+// What follows a comma, as in "Private collection, Lyon", doesn't say who it is.
+pub fn is_anonymous(name: Str) -> Bool { anonymous_keys.has(name_key(name.cut(',').0)) }
+
+// Two spellings of one name have the same key, as "U.S. Trust" and "us trust" do.
+pub fn name_key(name: Str) -> Text {
+  unicode.name_key(unicode.split_where(name, is_ignored).join(""))
+}
+
+fn is_ignored(char: Char) -> Bool {
+  char.is_space()
+    or unicode.is_default_ignorable(char)  // This can't be seen, like a soft hyphen.
+    or char is '.' | ',' | '"' | '\''
+    or unicode.category(char).label is "Ps" | "Pe" | "Pi" | "Pf"  // Brackets and curly quotes.
+}
