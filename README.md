@@ -88,7 +88,8 @@ brackets. So `John Keel Jr.` is `John Keel, Jr.`, and `John Keel` is someone els
 
 A lender is anonymous if its text before any comma is `Private collection`, `Private collector`,
 `Anonymous`, `Anonymous lender` or `Unknown`, compared in the same way. It matches no entry, and its
-exhibition is treated like one with no lender. Other wordings aren't recognised, so `Anon.` and
+exhibition is treated like one with no lender. An entry whose name is anonymous by that rule matches
+no lender, however the lender is spelled. Other wordings aren't recognised, so `Anon.` and
 `Vane private collection` are names like any other.
 
 A loan narrows dates only if its lender has exactly one entry. If there are more, it's a
@@ -121,9 +122,9 @@ Narrowing, from the entries and exhibitions to the finished timeline:
 - A date that's marked as disputed is left as written, and narrows nothing. A semicolon with such a
   date isn't called direct. When records do contradict each other, just which dates get that mark
   is only tested, and so are the reasons that are given.
-- A loan is tied to an entry exactly when that's the only one with the lender's name, and the lender
-  isn't anonymous. So an anonymous lender never narrows a date or shortens a gap. Which spellings
-  count as the same name, and which as anonymous, are only tested.
+- A loan is tied to an entry exactly when the lender isn't anonymous, and that's the only entry with
+  the lender's name, leaving out anonymous entries. So an anonymous lender never narrows a date or
+  shortens a gap. Which spellings count as the same name, and which as anonymous, are only tested.
 
 Gaps, dealers and other exhibitions (if the records contradict each other there's no history, so
 what's said here of histories then promises nothing):

@@ -14,17 +14,21 @@ pub type Holders = List<Size> where every at in 1..it.size { it[at - 1] < it[at]
 
 pub fn find_lenders(entries: [Entry], exhibitions: [Exhibition]) -> List<Lender> {
   // **A loan is tied to an entry exactly when that's the only one with the lender's name,** and
-  // the lender isn't anonymous.
+  // neither is anonymous. Anonymous entries aren't counted.
   claim result.size == exhibitions.size
   claim every index, lender in result { is_lender_of(lender, exhibitions[index], entries) }
 
   var by_name = Map<Text, List<Size>>()
   for index, entry in entries {
-    invariant every done in 0..index { by_name.has(name_key(entries[done].name)) }
+    invariant every done in 0..index {
+      is_anonymous(entries[done].name) or by_name.has(name_key(entries[done].name))
+    }
+
     invariant every key, holders in by_name {
       holders.size > 0 and lists_all_named(holders, key, entries, index)
     }
 
+    if is_anonymous(entry.name) { continue }
     by_name.get_or_insert(name_key(entry.name), []).push(index)
   }
 
@@ -47,21 +51,25 @@ pub spec fn is_lender_of(lender: Lender, exhibition: Exhibition, entries: [Entry
 spec fn is_lender_named(lender: Lender, key: Str, entries: [Entry]) -> Bool {
   match lender {
     :unnamed | :anonymous => false
-    :not_in_line => every entry in entries { name_key(entry.name) != key }
+    :not_in_line => every entry in entries { not answers_to(entry, key) }
     :entry(holder) => holder < entries.size
-      and every at, entry in entries { (name_key(entry.name) == key) == (at == holder) }
+      and every at, entry in entries { answers_to(entry, key) == (at == holder) }
     :several(holders) => holders.size > 1 and lists_all_named(holders, key, entries, entries.size)
   }
+}
+
+spec fn answers_to(entry: Entry, key: Str) -> Bool {
+  not is_anonymous(entry.name) and name_key(entry.name) == key
 }
 
 // Of the first `count` entries, `holders` lists those with this name, in order, and no other.
 spec fn lists_all_named(holders: [Size], key: Str, entries: [Entry], count: Int) -> Bool {
   (every holder in holders {
-    holder < count <= entries.size and name_key(entries[holder].name) == key
+    holder < count <= entries.size and answers_to(entries[holder], key)
   })
     and (every at in 1..holders.size { holders[at - 1] < holders[at] })
     and every at, entry in entries {
-      if at < count and name_key(entry.name) == key { holders.has(at) }
+      if at < count and answers_to(entry, key) { holders.has(at) }
     }
 }
 

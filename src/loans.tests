@@ -71,3 +71,16 @@ test "no other wording is anonymous" {
   loan = Exhibition { title: "Salon", span: Span {}, lender: name }
   expect find_lenders([Entry { name }], [loan]) == [:entry(0)]
 }
+
+test "an anonymous entry matches no lender, however that's spelled" {
+  (name, lender) = each(
+    ("Private collection, Paris", "Private collection (Paris)"),
+    ("Private collection", "Private, collection"),
+    ("UNKNOWN, Jr.", "Unknown Jr"),
+  )
+
+  anonymous = Entry { name, role: each(:owner, :dealer) }
+  loan = Exhibition { title: "Salon", span: Span {}, lender }
+  expect find_lenders([anonymous], [loan]) == [:not_in_line]
+  expect find_lenders([anonymous, Entry { name: lender }], [loan]) == [:entry(1)]
+}
