@@ -97,6 +97,14 @@ contradiction unless they can cover it. Consecutive entries that are joined by u
 count together, so `[Roux, 1900 to 1910]; Roux, 1910 to 1920` covers a loan from 1909 to 1911. A
 gap, a disputed semicolon or anyone else's entry separates them.
 
+### Named owners
+An owner is *named* unless the name is anonymous, or its first word is `possibly` or `probably`, in
+any case. Other wordings of doubt aren't recognised, so `Perhaps Cy Roe`, `"Cy Roe?"` and
+`Cy Roe, probably` are named owners. A dealer never counts.
+
+Only named owners account for an exhibition's time. So a lender who isn't in the line is no
+contradiction while an unnamed owner had the work.
+
 ## What's proved
 The proofs cover every input, in calls that return. A *history* is a day for each start and end,
 which fits the written dates, the punctuation and the loans, by the rules in src/history.stet and
@@ -134,11 +142,11 @@ what's said here of histories then promises nothing):
   gap.
 - A dealer is given an owner exactly when the work came from that owner by way of dealers alone.
 - If an exhibition is placed in a gap or in the time of other owners, then in every history it was
-  open on at least one day of that time. Those owners' time never spans a gap or a disputed
-  semicolon. If it's said to fit none of its lender's entries, then in no history does one entry
-  cover all of it, and nor do consecutive ones that are joined by direct transfers. That every such
-  exhibition is found is only tested, and so are the dates that are used for it when there's no
-  history.
+  open on at least one day of that time. Those owners are all named, and their time never spans a
+  gap or a disputed semicolon. If it's said to fit none of its lender's entries, then in no history
+  does one entry cover all of it, and nor do consecutive ones that are joined by direct transfers.
+  That every such exhibition is found is only tested, and so are the dates that are used for it when
+  there's no history.
 
 Comparing:
 - A line is called the same only if both readers accept it and find the same entries. When both

@@ -8,8 +8,8 @@ import ./timeline { Timeline }
 
 pub data Work { entries: List<Entry>, exhibitions: List<Exhibition> }
 
-// Some names repeat, one is anonymous, and the last is never in the line.
-const names: List<Text> = ["Ada", "Ben", "Cy", "Dee", "Eve", "Unknown", "Flo", "Zed"]
+// Some names repeat, one is doubted, one is anonymous, and the last is never in the line.
+const names: List<Text> = ["Ada", "Ben", "Cy", "Dee", "Probably Eve", "Unknown", "Flo", "Zed"]
 
 // Tests draw this many, and page.tests checks that they have every kind of line.
 pub const count = 5000

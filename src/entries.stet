@@ -1,5 +1,6 @@
 // What a provenance line says about each person or firm that had the work.
 import ./dates { Span }
+import ./names
 
 // A dealer held the work without owning it.
 pub type Role = owner | dealer
@@ -13,4 +14,9 @@ pub data Entry {
   role: Role = :owner,
   link: Link = :gap,
   span: Span = Span {},
+}
+
+// Only such an entry says whose the work was.
+pub fn Entry.is_named_owner(self) -> Bool {
+  @role == :owner and not names.is_anonymous(@name) and not names.is_doubted(@name)
 }

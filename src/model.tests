@@ -2,6 +2,7 @@
 // written date, which is proved. Keep it that way, or one slip would change both.
 import ./dates { Date }
 import ./drawn { Work, draw_work }
+import ./entries { Entry }
 import ./narrowing { Rule }
 import ./sightings { Sighting }
 
@@ -127,6 +128,10 @@ fn is_identified(work: Work, exhibition: Int) -> Bool {
   work.exhibitions[exhibition].lender is some(name) and name != "Unknown"
 }
 
+pub fn is_unnamed_owner(entry: Entry) -> Bool {
+  entry.role == :owner and entry.name is "Unknown" | "Probably Eve"
+}
+
 pub fn lenders_of(work: Work, exhibition: Int) -> List<Int> {
   if not is_identified(work, exhibition) { return [] }
   List
@@ -179,12 +184,12 @@ pub fn Model.sighting(self, exhibition: Int) -> Sighting? {
   none
 }
 
-// Goes on from the owner `first` by direct transfers. If the exhibition was open while those owners
-// had the work, this returns the last of them.
+// Goes on from the named owner `first` by direct transfers, and stops before an unnamed one. If the
+// exhibition was open while those owners had the work, this returns the last of them.
 fn Model.owners_during(self, open: Days, first: Int) -> Int? {
-  if @work.entries[first].role == :dealer { return none }
+  if @work.entries[first].role == :dealer or is_unnamed_owner(@work.entries[first]) { return none }
   var end = first + 1
-  while @is_direct(end) { end += 1 }
+  while @is_direct(end) and not is_unnamed_owner(@work.entries[end]) { end += 1 }
   last = try @work.entries[..end].find_last_where(entry => entry.role == :owner)
 
   trusted = @events[2 * first..2 * end].filter(event => not event.is_disputed)

@@ -11,6 +11,13 @@ const anonymous_keys: List<Text> = anonymous_names.map(name => name_key(name))
 // What follows a comma, as in "Private collection, Lyon", doesn't say who it is.
 pub fn is_anonymous(name: Str) -> Bool { anonymous_keys.has(name_key(name.cut(',').0)) }
 
+// Says whether the name's first word is "possibly" or "probably". README.md lists these too.
+pub fn is_doubted(name: Str) -> Bool {
+  words = unicode.split_where(name, char => char.is_space() or char == ',')
+  first = words.first_where(word => not word.chars.all(is_ignored)) else return false
+  name_key(first) is "possibly" | "probably"
+}
+
 // Two spellings of one name have the same key, as "U.S. Trust" and "us trust" do.
 pub fn name_key(name: Str) -> Text {
   unicode.name_key(unicode.split_where(name, is_ignored).join(""))

@@ -17,7 +17,8 @@ pub fn Sighting.is_contradiction(self) -> Bool { self is not :in_gap(_) }
 pub fn sightings_of(timeline: Timeline) -> List<Sighting?> {
   claim result.size == timeline.showings.size
 
-  // **What's said fits the lender, and never takes a gap or a disputed semicolon for owned time.**
+  // **What's said fits the lender,** and never takes a gap, a disputed semicolon or an unnamed
+  // owner's time for a named owner's.
   claim every index, found in result {
     if found is some(sighting) { sighting.suits(timeline.showings[index], timeline.stays) }
   }

@@ -24,6 +24,14 @@ test "a lender who isn't in the line contradicts the owners of that time" {
   expect sighting(two_runs, "1915", none) is none
 }
 
+test "only named owners account for an exhibition's time" {
+  unnamed = each("Private collection, Paris", "Unknown", "Possibly Dee", "probably Dee")
+  line = "Ada, 1900; [Roux, 1905]; {unnamed}, 1920; [Roe, 1930]; Ben, 1940; Eve, 1950 to 1960."
+  expect sighting(line, each("1920", "1925", "1935", "1940"), "Cy") is none
+  expect sighting(line, each("1910", "1910 to 1955"), "Cy") == :lender_left_out(0, 0)
+  expect sighting(line, each("1945", "1925 to 1955"), "Cy") == :lender_left_out(4, 5)
+}
+
 test "an unknown lender may be the owner behind a dealer, or outside the line's years" {
   expect sighting(two_runs, each("1955", "1890", "1980"), "Cy") is none
 }
