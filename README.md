@@ -33,8 +33,9 @@ That prints, among the rest:
 
 ## The catalogue
 Each `work:` has one `line:`, and then any number of `exhibition: DATES | TITLE | LENDER`. The lender
-can be left out. A row that begins with `#` is a comment. A line's entries go from oldest to newest,
-and each is `NAME, PLACE, DATES`, where only the name is needed.
+can be left out. A work may have one `made: DATE`, anywhere after its line. A row that begins with
+`#` is a comment. A line's entries go from oldest to newest, and each is `NAME, PLACE, DATES`, where
+only the name is needed.
 
 | Write | For |
 |-|-|

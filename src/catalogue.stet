@@ -2,24 +2,28 @@
 //
 //   work: TITLE
 //   line: PROVENANCE
+//   made: DATE
 //   exhibition: DATES | TITLE | LENDER
 import unicode
-import ./dates { Span }
+import ./dates { Date, Span }
 
 pub data Exhibition { title: Text, span: Span, lender: Text? = none }
 
 // The line is kept as it was written, so that one which can't be read doesn't stop the other works.
-pub data Work { title: Text, line: Text, exhibitions: List<Exhibition> = [] }
+pub data Work { title: Text, line: Text, exhibitions: List<Exhibition> = [], made: Date? = none }
 
 pub table Problem | message: Str {
   not_utf8        | "this isn't UTF-8"
-  unknown_key     | "expected work:, line: or exhibition:"
+  unknown_key     | "expected work:, line:, made: or exhibition:"
   no_title        | "the title is missing"
   no_line         | "a work: needs a line: right after it"
   stray_line      | "a line: has to come right after its work:"
   no_work         | "an exhibition: has to come after its work"
   bad_exhibition  | "expected DATES | TITLE, or DATES | TITLE | LENDER"
   bad_dates       | "the exhibition's dates can't be read"
+  stray_made      | "a made: has to come after its work's line:"
+  second_made     | "a work can have only one made:"
+  bad_made        | "a made: needs a single date"
 }
 
 pub data Mistake { line_number: Int, problem: Problem }
@@ -37,6 +41,12 @@ pub fn read(contents: [u8]) -> List<Work> {
       "exhibition" => {
         if works.is_empty() { fail row.mistake(:no_work) }
         works[works.size - 1].exhibitions.push(read_exhibition(row))
+      }
+      "made" => {
+        if works.is_empty() { fail row.mistake(:stray_made) }
+        edit work = works[works.size - 1]
+        if work.made is not none { fail row.mistake(:second_made) }
+        work.made = dates.read(row.value) else fail row.mistake(:bad_made)
       }
       else => fail row.mistake(:unknown_key)
     }

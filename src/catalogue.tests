@@ -53,6 +53,22 @@ test "a mistake is reported with its line" {
   expect mistake_in(work + "exhibition: 1902 | | Ada") == (3, :no_title)
 }
 
+test "each work can say when it was made, anywhere after its line" {
+  (made, shown) = ("made: c. May 1900\n", "exhibition: 1902 | Salon\n")
+  pears = "work: Pears\nline: Ada\n" + each(made + shown, shown + made, shown + made + shown)
+  works = read(pears + "work: Figs\nline: Ben\nwork: Haws\nline: Cy\nmade: 1910")
+  expect works.map(work => work.made?.describe() else "") == ["around May 1900", "", "1910"]
+}
+
+test "a misplaced, repeated or unreadable made: is a mistake" {
+  work = "work: Pears\nline: Ada\n"
+  expect mistake_in("made: 1900\n" + work) == (1, :stray_made)
+  expect mistake_in(work + "work: Figs\nmade: 1900\nline: Ben") == (3, :no_line)
+  expect mistake_in(work + "made: 1900\nexhibition: 1902 | Salon\nmade: 1900") == (5, :second_made)
+  expect mistake_in(work + "made: " + each("", "spring", "1900 to 1910", "until 1900", "999"))
+    == (3, :bad_made)
+}
+
 // Each row is a different kind of thing that could swallow the next.
 const rows: List<Text> = [
   "# A comment.",

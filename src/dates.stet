@@ -35,6 +35,9 @@ pub fn read_span(text: Str) -> Span? {
   Span { start: try read_date(words[..to]), end: try read_date(words[to + 1..]) }
 }
 
+// Reads a date that stands alone.
+pub fn read(text: Str) -> Date? { read_date(unicode.words(text)) }
+
 // Says whether the text begins with a word that only a date begins with.
 pub fn begins_like_date(text: Str) -> Bool {
   unicode.words(text).first() is some(word) and (word == "until" or qualifier_for(word) != :exact)

@@ -35,7 +35,7 @@ test "a catalogue that can't be read prints nothing, and exits with 2" with scen
       == CommandResult { exit_code: 2, stderr: "provenance: \"x\": no such file or folder\n" }
     expect run_command("compare -", input: "work: Figs\nline: Ada\nBen") == CommandResult {
       exit_code: 2,
-      stderr: "provenance: line 3: expected work:, line: or exhibition:\n",
+      stderr: "provenance: line 3: expected work:, line:, made: or exhibition:\n",
     }
   })
 }
@@ -475,4 +475,50 @@ test "a loan can span two entries of its lender, but not a gap" with scenarios {
     """
 
   expect_printed("timeline", works, printed, exit_code: 1)
+}
+
+test "an anonymous owner matches no lender, and accounts for no exhibition" with scenarios {
+  works = """
+    work: Rosehips
+    line: Ada Vane, 1900 to 1930; "Private collection, Paris", 1930 to 1950; Ben Keel, 1950 to 1960.
+    made: 1899
+    exhibition: 1940 | Winter Salon | Otto Frey
+    exhibition: 1942 | Spring Salon | Private collection (Paris)
+    exhibition: 1955 | Autumn Salon | Otto Frey
+    """
+
+  printed = """
+    Rosehips
+      Nothing is recorded before this.
+      1. Owner: Ada Vane
+         from   1900
+         until  1930
+      | direct transfer
+      2. Owner: Private collection, Paris
+         from   1930
+         until  1950
+      | direct transfer
+      3. Owner: Ben Keel
+         from   1950
+         until  1960
+      Nothing is recorded after this.
+      Exhibition 1: Winter Salon, 1940
+         Lent by Otto Frey, who isn't in the line, so it narrows nothing.
+      Exhibition 2: Spring Salon, 1942
+         Lent by Private collection (Paris), who isn't in the line, so it narrows nothing.
+      Exhibition 3: Autumn Salon, 1955
+         Lent by Otto Frey, who isn't in the line, so it narrows nothing.
+         CONTRADICTION: the line accounts for that time without this lender (entry 3).
+    """
+
+  expect_printed("timeline", works, printed, exit_code: 1)
+}
+
+test "timeline and compare ignore when a work was made" with scenarios {
+  with_tool(() => {
+    command = each("timeline -", "compare -")
+    works = "work: Pears\nline: Ada, around 1900; Ben, 1950.\n"
+    expect run_command(command, input: works + each("made: 1902", "made: 1960"))
+      == run_command(command, input: works)
+  })
 }
