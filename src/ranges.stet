@@ -29,6 +29,13 @@ pub fn Range.is_inside(self, outer: Range) -> Bool {
   outer.latest is none or (outer.latest is some(limit) and @latest is some(last) and last <= limit)
 }
 
+// The days that are in both, if there are any.
+pub fn Range.overlap(self, other: Range) -> Range? {
+  earliest = if @earliest is some(day) { max(day, other.earliest else day) } else { other.earliest }
+  latest = if @latest is some(day) { min(day, other.latest else day) } else { other.latest }
+  if is_crossed(earliest, latest) { none } else { Range { earliest, latest } }
+}
+
 // Says when a single event happened, as in "between 1915 and 1925".
 pub fn Range.describe(self) -> Text {
   match (@earliest, @latest) {
