@@ -38,6 +38,15 @@ pub fn read_span(text: Str) -> Span? {
 // Reads a date that stands alone.
 pub fn read(text: Str) -> Date? { read_date(unicode.words(text)) }
 
+// Reads "DATE" or "DATE to DATE", with no qualifiers, as the days from the first to the last.
+pub fn read_period(text: Str) -> Range? {
+  span = try read_span(text)
+  start = try span.start
+  end = span.end else start
+  if start.qualifier != :exact or end.qualifier != :exact { return none }
+  Range { earliest: start.range().earliest }.overlap(Range { latest: end.range().latest })
+}
+
 // Says whether the text begins with a word that only a date begins with.
 pub fn begins_like_date(text: Str) -> Bool {
   unicode.words(text).first() is some(word) and (word == "until" or qualifier_for(word) != :exact)

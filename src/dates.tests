@@ -42,6 +42,24 @@ test "anything else is refused" {
   expect read_span(each("29 February 1900", "0 May 1900", "5 1900", "Mai 1900")) is none
 }
 
+fn period_of(text: Str) -> Text { read_period(text)?.describe_stretch() else "refused" }
+
+test "a period runs from the first day allowed to the last" {
+  expect period_of("1933 to 1945") == "1933 to 1945"
+  expect period_of(each("1940", "1940 to 1940")) == "1940"
+  expect period_of(each("2 May 1940", "2 May 1940 to 2 May 1940")) == "2 May 1940"
+  expect period_of("May 1940 to 1940") == "May 1940 to December 1940"
+  expect period_of("1940 to May 1940") == "January 1940 to May 1940"
+}
+
+test "a period has a start and no qualifier, and isn't backward" {
+  qualifier = each("before", "after", "around", "c.", "until")
+  expect read_period(
+    each("{qualifier} 1940", "{qualifier} 1933 to 1945", "1933 to {qualifier} 1945")
+  ) is none
+  expect read_period(each("", "1933-1945", "1945 to 1933", "3 May 1940 to 2 May 1940")) is none
+}
+
 test "a span reads back as it's written" (span: Span) {
   expect span == Span {} or read_span(span.describe()) == span
 }

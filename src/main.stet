@@ -1,11 +1,15 @@
 // provenance timeline CATALOGUE
 // provenance compare CATALOGUE
+// provenance audit CATALOGUE PERIOD
 import cli
 import io
 import printf
 import system
+import ./audit { Question, Verdict }
+import ./audit_report
 import ./catalogue { Work }
 import ./comparison
+import ./dates
 import ./reader
 import ./report
 import ./timeline
@@ -14,6 +18,8 @@ import ./timeline
 type Command =
   | timeline(catalogue: cli.FileOrDash)  // print each work's timeline, with its dates narrowed
   | compare(catalogue: cli.FileOrDash)   // show where the old Python reader and this one differ
+  // say who owned each work in a period, such as "1933 to 1945"
+  | audit(catalogue: cli.FileOrDash, period: Text)
 
 Command is cli.Cli
 
@@ -36,10 +42,10 @@ fn read_works(file: cli.FileOrDash) -> List<Work> {
   }
 }
 
-// Prints a work's title and what was found. The catalogue's text can't control the terminal.
-fn print_work(work: Work, lines: [Text], is_first: Bool) {
+// Prints a heading and what was found. The catalogue's text can't control the terminal.
+fn print_section(heading: Str, lines: [Text], is_first: Bool) {
   var text = if is_first { "" } else { "\n" }
-  text.add("{printf.replace_control_chars(work.title)}\n")
+  text.add("{printf.replace_control_chars(heading)}\n")
   for line in lines { text.add("  {printf.replace_control_chars(line)}\n") }
   io.write_stdout(text) catch e {
     fail Failure { outcome: :lost_output, message: "the output is incomplete: {e}" }
@@ -66,17 +72,48 @@ fn print_works(file: cli.FileOrDash, section_for: fn(Work) -> Section) -> Outcom
   var outcome = Outcome.all_clear
   for index, work in read_works(file) {
     section = section_for(work)
-    print_work(work, section.lines, is_first: index == 0)
+    print_section(work.title, section.lines, is_first: index == 0)
     if section.needs_look { outcome = :needs_look }
   }
 
   outcome
 }
 
+fn read_question(text: Str) -> Question {
+  period = dates.read_period(text) else fail Failure {
+    outcome: :bad_input,
+    message: "the period has to be DATE or DATE to DATE, with no qualifiers, and can't run backward",
+  }
+
+  Question { period }
+}
+
+fn audit_work(work: Work, question: Question) -> (Verdict, List<Text>) {
+  entries = reader.read_line(work.line) catch _ {
+    return (:unchecked, audit_report.lines_of(:unchecked(:unreadable), []))
+  }
+
+  found = audit.of(timeline.build(entries, work.exhibitions), question)
+  (found.verdict(), audit_report.lines_of(found, entries))
+}
+
+fn print_audits(file: cli.FileOrDash, question: Question) -> Outcome {
+  var verdicts = List<Verdict>()
+  for work in read_works(file) {
+    (verdict, lines) = audit_work(work, question)
+    print_section("{work.title}: {verdict.label}", lines, is_first: verdicts.is_empty())
+    verdicts.push(verdict)
+  }
+
+  print_section(audit_report.totals(verdicts), [], is_first: verdicts.is_empty())
+  if verdicts.any(verdict => verdict.needs_look) { :needs_look } else { :all_clear }
+}
+
 fn run(command: Command) -> Outcome {
   match command {
     :timeline(file) => print_works(file, timeline_section)
     :compare(file) => print_works(file, work => comparison_section(work))
+    :audit(file, period) => print_audits(file, read_question(period))
   }
 }
 

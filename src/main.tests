@@ -49,7 +49,7 @@ test "control characters aren't printed" with scenarios {
 
 test "lost output exits with 3" with scenarios {
   with_tool(() => {
-    process = start_command("compare works")
+    process = start_command(each("compare works", "audit works 1910"))
     process.close_output()
     expect process.wait_for_exit(1m) == 3
   })
@@ -520,5 +520,91 @@ test "timeline and compare ignore when a work was made" with scenarios {
     works = "work: Pears\nline: Ada, around 1900; Ben, 1950.\n"
     expect run_command(command, input: works + each("made: 1902", "made: 1960"))
       == run_command(command, input: works)
+  })
+}
+
+fn expect_audit(arguments: Str, works: Str, printed: Str, exit_code: u8 = 0) {
+  with_tool(() => {
+    expect run_command("audit - {arguments}", input: works)
+      == CommandResult { exit_code, stdout: "{printed}\n" }
+  })
+}
+
+test "an audit measures holes by the narrowed dates" with scenarios {
+  works = """
+    work: Limes
+    line: Ada Vane, around 1930 to 1960.
+    work: Lemons
+    line: Ada Vane, around 1930 to 1960.
+    exhibition: 1932 | Winter Salon | Ada Vane
+    work: Dates
+    line: Ada Vane, 1900 to 2 May 1940. Ben Keel, 2 May 1940 to 1946.
+    work: Haws
+    line: Ada Vane, May 1935 to 1938. Ben Keel, 1939 to June 1944.
+    """
+
+  printed = """
+    Limes: UNCERTAIN
+      May have had it then:
+        1. Owner: Ada Vane
+      No named owner between its making and Ada Vane (entry 1):
+        possibly: 1933 to 1935
+
+    Lemons: DOCUMENTED
+      May have had it then:
+        1. Owner: Ada Vane
+
+    Dates: UNCERTAIN
+      May have had it then:
+        1. Owner: Ada Vane
+        2. Owner: Ben Keel
+      No named owner between Ada Vane (entry 1) and Ben Keel (entry 2):
+        possibly: 2 May 1940
+
+    Haws: UNDOCUMENTED
+      May have had it then:
+        1. Owner: Ada Vane
+        2. Owner: Ben Keel
+      No named owner between its making and Ada Vane (entry 1):
+        certainly: January 1933 to April 1935
+        possibly: January 1933 to May 1935
+      No named owner between Ada Vane (entry 1) and Ben Keel (entry 2):
+        possibly: 1938 to 1939
+      No named owner between Ben Keel (entry 2) and today:
+        certainly: July 1944 to December 1945
+        possibly: June 1944 to December 1945
+
+    1 documented, 2 uncertain, 1 undocumented, 0 unchecked, 0 not yet made.
+    """
+
+  expect_audit("'1933 to 1945'", works, printed, exit_code: 1)
+}
+
+test "an audit exits with 0 if nothing needs a look, even with no works" with scenarios {
+  expect_audit(
+    "1940",
+    "",
+    "0 documented, 0 uncertain, 0 undocumented, 0 unchecked, 0 not yet made.",
+  )
+  with_tool(() => {
+    expect run_command("audit works 1910").exit_code == 0
+    expect run_command("audit works 1930").exit_code == 1
+    expect run_command("audit - 1910", input: "work: Figs\nline: Ada;").exit_code == 1
+  })
+}
+
+test "a bad period prints nothing, and exits with 2" with scenarios {
+  with_tool(() => {
+    period = each("around 1940", "1945 to 1933", "until 1940", "-1940", "")
+    result =
+      run_command("audit - '{period}'", input: "work: Pears\nline: Ada Vane, 1900 to 1960.\n")
+    expect result.exit_code == 2 and result.stdout == "" and result.stderr.contains("period")
+  })
+}
+
+test "an audit prints no control characters" with scenarios {
+  with_tool(() => {
+    result = run_command("audit - 1940", input: "work: \x1b[2J\nline: \"Ada\x1b\"")
+    expect result.stdout.contains("Owner: Ada") and not result.stdout.has(0x1b)
   })
 }

@@ -1,7 +1,7 @@
 // Words a timeline for a person to read.
 import ./coverage { Period }
 import ./dates { Date }
-import ./entries { Role }
+import ./entries { Entry, Role }
 import ./events
 import ./narrowing { Contradiction, Finding }
 import ./ranges
@@ -77,11 +77,15 @@ fn ownership_line(timeline: Timeline, owner: Size?) -> Text {
 fn stay_lines(timeline: Timeline, index: Size) -> List<Text> {
   stay = timeline.stays[index]
   entry = stay.entry
-  place = if entry.place.is_empty() { "" } else { ", {entry.place}" }
-  heading: List<Text> = ["{index + 1}. {wording(entry.role).label}: {entry.name}{place}"]
+  heading: List<Text> = [entry_heading(entry, index)]
   heading
     + date_lines(timeline, "from ", entry.span.start, stay.start)
     + date_lines(timeline, "until", entry.span.end, stay.end)
+}
+
+pub fn entry_heading(entry: Entry, index: Size) -> Text {
+  place = if entry.place.is_empty() { "" } else { ", {entry.place}" }
+  "{index + 1}. {wording(entry.role).label}: {entry.name}{place}"
 }
 
 // Gives a date as it's now known, how it was written, and the evidence for each end that moved.

@@ -1,0 +1,61 @@
+// Decides whether a work had a named owner throughout a period.
+import ./holes { Hole }
+import ./ranges { Range }
+import ./sightings
+import ./timeline { Stay, Timeline }
+
+// What the gallery wants to know of each work.
+pub data Question { period: Range }
+
+// The totals are printed in this order.
+pub table Verdict | label: Str     | needs_look: Bool {
+  documented      | "DOCUMENTED"   | false
+  uncertain       | "UNCERTAIN"    | true
+  undocumented    | "UNDOCUMENTED" | true
+  unchecked       | "UNCHECKED"    | true
+  not_yet_made    | "NOT YET MADE" | false
+}
+
+pub table Obstacle | message: Str {
+  unreadable       | "Its line can't be read."
+  contradiction    | "Its records contradict each other."
+}
+
+pub type Audit =
+  | unchecked(Obstacle)
+  | checked(holders: List<Size>, holes: List<Hole>)  // The holders may have had the work then.
+
+pub fn Audit.verdict(self) -> Verdict {
+  match self {
+    :unchecked(_) => :unchecked
+    :checked(_, []) => :documented
+    :checked(_, found) => if found.any(hole => hole.certain is not none) {
+      :undocumented
+    } else {
+      :uncertain
+    }
+  }
+}
+
+pub fn of(timeline: Timeline, question: Question) -> Audit {
+  if has_contradiction(timeline) { return :unchecked(:contradiction) }
+
+  stays = timeline.stays
+  period = question.period
+  :checked(holders_in(stays, period), holes.holes_of(stays, period))
+}
+
+fn has_contradiction(timeline: Timeline) -> Bool {
+  not timeline.contradictions.is_empty()
+    or sightings.sightings_of(timeline).any(found => found?.is_contradiction() else false)
+}
+
+fn holders_in(stays: [Stay], period: Range) -> List<Size> {
+  var holders = List<Size>()
+  for index, stay in stays {
+    time = Range { earliest: stay.start.range.earliest, latest: stay.end.range.latest }
+    if time.overlap(period) is not none { holders.push(index) }
+  }
+
+  holders
+}
