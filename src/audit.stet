@@ -42,7 +42,8 @@ pub fn of(timeline: Timeline, question: Question) -> Audit {
 
   stays = timeline.stays
   period = question.period
-  :checked(holders_in(stays, period), holes.holes_of(stays, period))
+  found = holes.with_leads(holes.holes_of(stays, period), timeline.showings)
+  :checked(holders_in(stays, period), found)
 }
 
 fn has_contradiction(timeline: Timeline) -> Bool {

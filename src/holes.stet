@@ -1,11 +1,18 @@
 // Finds the times in a period for which the line has no named owner.
 import ./coverage
+import ./dates
 import ./narrowing { Finding }
 import ./ranges { Day, Range }
-import ./timeline { Stay }
+import ./timeline { Showing, Stay }
 
 // The time between two named owners, which are none for the work's making and for today.
-pub data Hole { previous: Size?, next: Size?, certain: Range?, possible: Range }
+pub data Hole {
+  previous: Size?,
+  next: Size?,
+  certain: Range?,
+  possible: Range,
+  leads: List<Size> = [],  // The exhibitions whose lenders may have owned the work then.
+}
 
 // An open end is measured like an event at that end of the calendar, far outside any written date.
 const long_ago = event_on(-719_528)    // 1 January of the year 0
@@ -43,4 +50,25 @@ fn hole_between(previous: Size?, next: Size?, stays: [Stay], period: Range) -> H
   whole = coverage.period_between(start, end) else panic("a disputed work isn't searched for holes")
   possible = try whole.possible.overlap(period)
   Hole { previous, next, certain: whole.certain?.overlap(period), possible }
+}
+
+// An exhibition whose lender is identified but isn't in the line, and the days of its written
+// dates.
+data OutsideLoan { exhibition: Size, days: Range }
+
+// None of the exhibitions may be disputed.
+pub fn with_leads(holes: [Hole], showings: [Showing]) -> List<Hole> {
+  var loans = List<OutsideLoan>()
+  for index, showing in showings {
+    if showing.lender is not :not_in_line { continue }
+    span = showing.exhibition.span
+    earliest = dates.range_of(span.start else span.end).earliest
+    latest = dates.range_of(span.end else span.start).latest
+    loans.push(OutsideLoan { exhibition: index, days: Range { earliest, latest } })
+  }
+
+  holes.map(hole => {
+    leads = loans.filter(loan => loan.days.overlap(hole.possible) is not none)
+    Hole { ..hole, leads: leads.map(loan => loan.exhibition) }
+  })
 }

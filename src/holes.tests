@@ -1,14 +1,10 @@
-import ./dates { Date }
+import ./catalogue { Exhibition }
 import ./reader
 
-// Gives the entries on each side of each hole from 1933 to 1945, its certain days and its possible
-// days.
-fn holes_in(line: Str) -> List<Text> {
-  period = Range {
-    earliest: Date { year: 1933 }.range().earliest,
-    latest: Date { year: 1945 }.range().latest,
-  }
+const period = dates.read_period("1933 to 1945") else panic("bad period")
 
+// Gives the entries on each side of each hole, its certain days and its possible days.
+fn holes_in(line: Str) -> List<Text> {
   holes_of(timeline.build(reader.read_line(line), []).stays, period).map(hole => {
     sides = [hole.previous, hole.next].map(side => side.map(owner => "{owner + 1}") else "open")
     certain = hole.certain?.describe_stretch() else "none"
@@ -41,4 +37,26 @@ test "a hole is kept if it has just one possible day in the period" {
   expect holes_in("Ada, 31 December 1932 to 1 January 1946.") == []
   expect holes_in("Ada, 1 January 1933 to 31 December 1945.")
     == ["open-1: none / 1 January 1933", "1-open: none / 31 December 1945"]
+}
+
+// The line's two holes have the possible days 1933 to 1935, and 1942 to 1945.
+fn has_leads(when: Str, lender: Text? = "Cy") -> List<Bool> {
+  span = dates.read_span(when) else panic("bad dates")
+  entries = reader.read_line("[Roux]; Ada, 1935 to 1942; [Roux].")
+  built = timeline.build(entries, [Exhibition { title: "Salon", span, lender }])
+  with_leads(holes_of(built.stays, period), built.showings).map(hole => hole.leads == [0])
+}
+
+test "a lead's written dates overlap the hole's possible days in the period" {
+  expect has_leads(each("1 January 1933", "until 1935", "before 1940", "around 1928"))
+    == [true, false]
+  expect has_leads(each("31 December 1945", "1940 to 1942", "after 1936")) == [false, true]
+  expect has_leads(each("1920 to 1950", "around 1938", "before 1943")) == [true, true]
+  expect has_leads(each("1932", "1946", "until 1950", "1936 to 1941", "1936 to before 1942"))
+    == [false, false]
+}
+
+test "a lead's lender is identified, and isn't in the line" {
+  lender: Text? = each(none, "Private collection, Lyon", "Roux")
+  expect has_leads("1934", lender) == [false, false]
 }

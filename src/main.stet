@@ -90,11 +90,11 @@ fn read_question(text: Str) -> Question {
 
 fn audit_work(work: Work, question: Question) -> (Verdict, List<Text>) {
   entries = reader.read_line(work.line) catch _ {
-    return (:unchecked, audit_report.lines_of(:unchecked(:unreadable), []))
+    return (:unchecked, audit_report.lines_of(:unchecked(:unreadable), [], []))
   }
 
   found = audit.of(timeline.build(entries, work.exhibitions), question)
-  (found.verdict(), audit_report.lines_of(found, entries))
+  (found.verdict(), audit_report.lines_of(found, entries, work.exhibitions))
 }
 
 fn print_audits(file: cli.FileOrDash, question: Question) -> Outcome {

@@ -608,3 +608,95 @@ test "an audit prints no control characters" with scenarios {
     expect result.stdout.contains("Owner: Ada") and not result.stdout.has(0x1b)
   })
 }
+
+test "a dealer after a gap doesn't cover a hole, and an outside lender is a lead" with scenarios {
+  works = """
+    work: Pears
+    line: Ada Vane, Ghent, 1900 to 1934. [Roux, Paris, 1936 to 1950]; Ben Keel, 1950 to 1970.
+    exhibition: 1942 | Winter Salon | Otto Frey
+    exhibition: 1948 | Spring Salon | Cy Orsk
+    exhibition: 1940 | Autumn Salon | Private collection
+    exhibition: 1941 | Summer Salon | Roux
+    work: Figs
+    line: Ada Vane, 1900; [Roux, 1935 to 1936]; Ben Keel, around 1938 to 1960.
+    work: Plums
+    line: Ada Vane, 1900 to 1920. Ben Keel, 1950 to 1960.
+    work: Sloes
+    line: [Roux, 1930 to 1950].
+    """
+
+  printed = """
+    Pears: UNDOCUMENTED
+      May have had it then:
+        1. Owner: Ada Vane, Ghent
+        2. Dealer, not owner: Roux, Paris
+      No named owner between Ada Vane (entry 1) and Ben Keel (entry 3):
+        certainly: 1935 to 1945
+        possibly: 1934 to 1945
+        lead: Otto Frey lent it to Winter Salon, 1942 (exhibition 1)
+
+    Figs: DOCUMENTED
+      May have had it then:
+        1. Owner: Ada Vane
+        2. Dealer, not owner: Roux
+        3. Owner: Ben Keel
+
+    Plums: UNDOCUMENTED
+      No named owner between Ada Vane (entry 1) and Ben Keel (entry 2):
+        certainly: 1933 to 1945
+        possibly: 1933 to 1945
+
+    Sloes: UNDOCUMENTED
+      May have had it then:
+        1. Dealer, not owner: Roux
+      No named owner between its making and today:
+        certainly: 1933 to 1945
+        possibly: 1933 to 1945
+
+    1 documented, 0 uncertain, 3 undocumented, 0 unchecked, 0 not yet made.
+    """
+
+  expect_audit("'1933 to 1945'", works, printed, exit_code: 1)
+}
+
+test "an anonymous or doubted owner leaves a hole" with scenarios {
+  works = """
+    work: Medlars
+    line: Ada Vane, 1900 to 1935; Private collection, Paris; Ben Keel, 1950 to 1960.
+    exhibition: 1944 to 1946 | Winter Salon | Otto Frey
+    work: Quinces
+    line: Ada Vane, 1900; Probably Cy Roe, 1936; Ben Keel, 1940 to 1960.
+    exhibition: 1938 | Spring Salon | Cy Roe
+    work: Olives
+    line: Unknown, 1900; Vane private collection, 1920 to 1960.
+    """
+
+  printed = """
+    Medlars: UNDOCUMENTED
+      May have had it then:
+        1. Owner: Ada Vane
+        2. Owner: Private collection, Paris
+      No named owner between Ada Vane (entry 1) and Ben Keel (entry 3):
+        certainly: 1936 to 1945
+        possibly: 1935 to 1945
+        lead: Otto Frey lent it to Winter Salon, 1944 to 1946 (exhibition 1)
+
+    Quinces: UNDOCUMENTED
+      May have had it then:
+        1. Owner: Ada Vane
+        2. Owner: Probably Cy Roe
+        3. Owner: Ben Keel
+      No named owner between Ada Vane (entry 1) and Ben Keel (entry 3):
+        certainly: 1937 to 1939
+        possibly: 1936 to 1940
+        lead: Cy Roe lent it to Spring Salon, 1938 (exhibition 1)
+
+    Olives: DOCUMENTED
+      May have had it then:
+        2. Owner: Vane private collection
+
+    1 documented, 0 uncertain, 2 undocumented, 0 unchecked, 0 not yet made.
+    """
+
+  expect_audit("'1933 to 1945'", works, printed, exit_code: 1)
+}
