@@ -1,11 +1,12 @@
 // Decides whether a work had a named owner throughout a period.
 import ./holes { Hole }
+import ./names
 import ./ranges { Range }
 import ./sightings
 import ./timeline { Stay, Timeline }
 
 // What the gallery wants to know of each work.
-pub data Question { period: Range }
+pub data Question { period: Range, held_by: Text? = none }
 
 // The totals are printed in this order.
 pub table Verdict | label: Str     | needs_look: Bool {
@@ -42,13 +43,26 @@ pub fn of(timeline: Timeline, question: Question) -> Audit {
 
   stays = timeline.stays
   period = question.period
-  found = holes.with_leads(holes.holes_of(stays, period), timeline.showings)
+  var found = holes.with_leads(holes.holes_of(stays, period), timeline.showings)
+  if ends_with_current_owner(stays, question.held_by) {
+    found.retain(hole => hole.next is not none or not hole.leads.is_empty())
+  }
+
   :checked(holders_in(stays, period), found)
 }
 
 fn has_contradiction(timeline: Timeline) -> Bool {
   not timeline.contradictions.is_empty()
     or sightings.sightings_of(timeline).any(found => found?.is_contradiction() else false)
+}
+
+fn ends_with_current_owner(stays: [Stay], held_by: Text?) -> Bool {
+  name = held_by else return false
+  last = stays.last()?.entry else return false
+  last.is_named_owner()
+    and last.span.end is none
+    and not names.is_anonymous(name)
+    and names.name_key(name) == names.name_key(last.name)
 }
 
 fn holders_in(stays: [Stay], period: Range) -> List<Size> {

@@ -1,6 +1,6 @@
 // provenance timeline CATALOGUE
 // provenance compare CATALOGUE
-// provenance audit CATALOGUE PERIOD
+// provenance audit CATALOGUE PERIOD [--held-by NAME]
 import cli
 import io
 import printf
@@ -19,9 +19,14 @@ type Command =
   | timeline(catalogue: cli.FileOrDash)  // print each work's timeline, with its dates narrowed
   | compare(catalogue: cli.FileOrDash)   // show where the old Python reader and this one differ
   // say who owned each work in a period, such as "1933 to 1945"
-  | audit(catalogue: cli.FileOrDash, period: Text)
+  | audit(catalogue: cli.FileOrDash, period: Text, AuditOptions)
+
+data AuditOptions {
+  held_by: Text?,  // who owns the works today
+}
 
 Command is cli.Cli
+AuditOptions is cli.Cli { held_by as "--held-by NAME" }
 
 table Outcome | exit_code: u8 {
   all_clear   | 0
@@ -79,13 +84,13 @@ fn print_works(file: cli.FileOrDash, section_for: fn(Work) -> Section) -> Outcom
   outcome
 }
 
-fn read_question(text: Str) -> Question {
+fn read_question(text: Str, options: AuditOptions) -> Question {
   period = dates.read_period(text) else fail Failure {
     outcome: :bad_input,
     message: "the period has to be DATE or DATE to DATE, with no qualifiers, and can't run backward",
   }
 
-  Question { period }
+  Question { period, held_by: options.held_by }
 }
 
 fn audit_work(work: Work, question: Question) -> (Verdict, List<Text>) {
@@ -113,7 +118,7 @@ fn run(command: Command) -> Outcome {
   match command {
     :timeline(file) => print_works(file, timeline_section)
     :compare(file) => print_works(file, work => comparison_section(work))
-    :audit(file, period) => print_audits(file, read_question(period))
+    :audit(file, period, options) => print_audits(file, read_question(period, options))
   }
 }
 

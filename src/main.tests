@@ -700,3 +700,56 @@ test "an anonymous or doubted owner leaves a hole" with scenarios {
 
   expect_audit("'1933 to 1945'", works, printed, exit_code: 1)
 }
+
+test "--held-by drops the hole after the current owner, unless it has a lead" with scenarios {
+  works = """
+    work: Grapes
+    line: Ada Vane, 1900; Wexcombe Museum, 1920.
+    work: Melons
+    line: Ada Vane, 1900; Wexcombe Museum, 1920.
+    exhibition: 1940 | Winter Salon | Otto Frey
+    work: Capers
+    line: Wexcombe Museum, 1920 to 1940.
+    work: Almonds
+    line: Ada Vane, 1900; [Wexcombe Museum, 1920].
+    work: Damsons
+    line: Wexcombe Museum, 1900; Ben Keel, 1920.
+    """
+
+  printed = """
+    Grapes: DOCUMENTED
+      May have had it then:
+        2. Owner: Wexcombe Museum
+
+    Melons: UNCERTAIN
+      May have had it then:
+        2. Owner: Wexcombe Museum
+      No named owner between Wexcombe Museum (entry 2) and today:
+        possibly: 1933 to 1945
+        lead: Otto Frey lent it to Winter Salon, 1940 (exhibition 1)
+
+    Capers: UNDOCUMENTED
+      May have had it then:
+        1. Owner: Wexcombe Museum
+      No named owner between Wexcombe Museum (entry 1) and today:
+        certainly: 1941 to 1945
+        possibly: 1940 to 1945
+
+    Almonds: UNCERTAIN
+      May have had it then:
+        1. Owner: Ada Vane
+        2. Dealer, not owner: Wexcombe Museum
+      No named owner between Ada Vane (entry 1) and today:
+        possibly: 1933 to 1945
+
+    Damsons: UNCERTAIN
+      May have had it then:
+        2. Owner: Ben Keel
+      No named owner between Ben Keel (entry 2) and today:
+        possibly: 1933 to 1945
+
+    1 documented, 3 uncertain, 1 undocumented, 0 unchecked, 0 not yet made.
+    """
+
+  expect_audit("'1933 to 1945' --held-by 'WEXCOMBE MUSEUM'", works, printed, exit_code: 1)
+}
