@@ -1,7 +1,9 @@
 // Decides whether a work had a named owner throughout a period.
+import ./dates { Date }
+import ./events
 import ./holes { Hole }
 import ./names
-import ./ranges { Range }
+import ./ranges { Day, Range }
 import ./sightings
 import ./timeline { Stay, Timeline }
 
@@ -20,15 +22,18 @@ pub table Verdict | label: Str     | needs_look: Bool {
 pub table Obstacle | message: Str {
   unreadable       | "Its line can't be read."
   contradiction    | "Its records contradict each other."
+  before_made      | "It has a record from before it was made."
 }
 
 pub type Audit =
   | unchecked(Obstacle)
+  | not_yet_made
   | checked(holders: List<Size>, holes: List<Hole>)  // The holders may have had the work then.
 
 pub fn Audit.verdict(self) -> Verdict {
   match self {
     :unchecked(_) => :unchecked
+    :not_yet_made => :not_yet_made
     :checked(_, []) => :documented
     :checked(_, found) => if found.any(hole => hole.certain is not none) {
       :undocumented
@@ -38,11 +43,13 @@ pub fn Audit.verdict(self) -> Verdict {
   }
 }
 
-pub fn of(timeline: Timeline, question: Question) -> Audit {
+pub fn of(timeline: Timeline, made: Date?, question: Question) -> Audit {
   if has_contradiction(timeline) { return :unchecked(:contradiction) }
+  first_day = dates.range_of(made).earliest
+  if has_record_before(timeline, first_day) { return :unchecked(:before_made) }
+  period = question.period.overlap(Range { earliest: first_day }) else return :not_yet_made
 
   stays = timeline.stays
-  period = question.period
   var found = holes.with_leads(holes.holes_of(stays, period), timeline.showings)
   if ends_with_current_owner(stays, question.held_by) {
     found.retain(hole => hole.next is not none or not hole.leads.is_empty())
@@ -54,6 +61,12 @@ pub fn of(timeline: Timeline, question: Question) -> Audit {
 fn has_contradiction(timeline: Timeline) -> Bool {
   not timeline.contradictions.is_empty()
     or sightings.sightings_of(timeline).any(found => found?.is_contradiction() else false)
+}
+
+fn has_record_before(timeline: Timeline, first_day: Day?) -> Bool {
+  spans = timeline.stays.map(stay => stay.entry.span)
+    + timeline.showings.map(showing => showing.exhibition.span)
+  events.written_ranges(spans).any(written => ranges.is_crossed(first_day, written.latest))
 }
 
 fn ends_with_current_owner(stays: [Stay], held_by: Text?) -> Bool {

@@ -8,6 +8,7 @@ import ./report
 pub fn lines_of(found: Audit, entries: [Entry], exhibitions: [Exhibition]) -> List<Text> {
   match found {
     :unchecked(obstacle) => [obstacle.message]
+    :not_yet_made => []
     :checked(holders, holes) => holder_lines(holders, entries)
       + holes.flat_map(hole => hole_lines(hole, entries, exhibitions))
   }

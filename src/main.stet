@@ -98,7 +98,7 @@ fn audit_work(work: Work, question: Question) -> (Verdict, List<Text>) {
     return (:unchecked, audit_report.lines_of(:unchecked(:unreadable), [], []))
   }
 
-  found = audit.of(timeline.build(entries, work.exhibitions), question)
+  found = audit.of(timeline.build(entries, work.exhibitions), work.made, question)
   (found.verdict(), audit_report.lines_of(found, entries, work.exhibitions))
 }
 

@@ -753,3 +753,69 @@ test "--held-by drops the hole after the current owner, unless it has a lead" wi
 
   expect_audit("'1933 to 1945' --held-by 'WEXCOMBE MUSEUM'", works, printed, exit_code: 1)
 }
+
+test "a work that's not yet made needs no look" with scenarios {
+  works = """
+    work: Kiwis
+    line: Ben Keel, 1970 to 1980.
+    made: around 1960
+    work: Cherries
+    line: Ada Vane, 1930 to 1950.
+    exhibition: 1935 | Winter Salon | Ada Vane
+    made: before 1930
+    """
+
+  printed = """
+    Kiwis: NOT YET MADE
+
+    Cherries: DOCUMENTED
+      May have had it then:
+        1. Owner: Ada Vane
+
+    1 documented, 0 uncertain, 0 undocumented, 0 unchecked, 1 not yet made.
+    """
+
+  expect_audit("'May 1940'", works, printed)
+}
+
+test "an unchecked work is given the first reason that applies" with scenarios {
+  works = """
+    work: Peaches
+    line: Ben Roe, circa, 1920.
+    made: 1960
+    work: Apricots
+    line: Ada Vane, 1800 to 1819; Ben Keel, 1826 to 1960.
+    work: Apples
+    line: Ada Vane, 1900 to 1960.
+    exhibition: 1940 | Winter Salon | Otto Frey
+    work: Mangoes
+    line: Ada Vane, 1940 to 1970.
+    made: 1960
+    work: Guavas
+    line: Ben Keel, 1950 to 1960.
+    made: 1941
+    """
+
+  printed = """
+    Peaches: UNCHECKED
+      Its line can't be read.
+
+    Apricots: UNCHECKED
+      Its records contradict each other.
+
+    Apples: UNCHECKED
+      Its records contradict each other.
+
+    Mangoes: UNCHECKED
+      It has a record from before it was made.
+
+    Guavas: UNDOCUMENTED
+      No named owner between its making and Ben Keel (entry 1):
+        certainly: 1941 to 1945
+        possibly: 1941 to 1945
+
+    0 documented, 0 uncertain, 1 undocumented, 4 unchecked, 0 not yet made.
+    """
+
+  expect_audit("'1933 to 1945'", works, printed, exit_code: 1)
+}
