@@ -1,5 +1,5 @@
 #!/bin/sh
-# Runs both commands on catalogues far larger than a gallery's, in the shapes that cost the most.
+# Runs the commands on catalogues far larger than a gallery's, in the shapes that cost the most.
 set -eu
 
 python3 - <<'END'
@@ -26,6 +26,11 @@ save(
 save("backward", "; ".join(f"{name(n)}, {2999 - n // 20}" for n in numbers))
 save("one_name", ". ".join(f"Ada, {1000 + n // 20}" for n in numbers), [(2500, "Ada")] * COUNT)
 save("joined", "; ".join(f"Ada, {1000 + n // 20}" for n in numbers), [("1000 to 2500", "Ada")] * COUNT)
+save(
+    "many_holes",
+    ". ".join(f"{name(n)}, {1001 + n // 20}" for n in numbers),
+    [(1000, "Otto")] + [(2500, "Otto")] * COUNT,
+)
 END
 
 # Takes a catalogue, the timeline's exit code, and a text with the number of lines that have it.
@@ -42,3 +47,16 @@ check long_line 0 'Dealer, not owner' 13333
 check backward 1 '. Owner: ' 20000
 check one_name 0 'more than one entry' 20000
 check joined 0 'more than one entry' 20000
+
+# The same for an audit, whose period has all of their dates but the loans in 2500.
+check_audit() {
+  code=0
+  "$PROGRAM" audit "$1" "1000 to 2400" --held-by Ada > out || code=$?
+  count=$(grep -cF -- "$3" out)
+  [ "$code $count" = "$2 $4" ] || { echo "$1: audit's exit code $code, and $count of '$3'"; exit 1; }
+}
+
+check_audit many_works 1 'Pears: UNDOCUMENTED' 20000
+check_audit long_line 1 'Dealer, not owner' 13333
+check_audit backward 1 'Its records contradict each other.' 1
+check_audit many_holes 1 'No named owner between' 20001

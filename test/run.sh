@@ -29,6 +29,10 @@ expect_text out 'certainly undocumented: 1939 to 1949'
 expect_text out 'CONTRADICTION: Edda Lindqvale acquired it in 1926 (entry 2),'
 expect_text out 'UNREADABLE: the full stop in "X."'
 
+expect_exit 1 "$PROGRAM" audit "$gallery" '1933 to 1945' --held-by 'Wexcombe Museum'
+expect_text out 'No named owner between Nadia Quill (entry 4) and Wexcombe Museum (entry 5):'
+expect_text out '0 documented, 0 uncertain, 1 undocumented, 3 unchecked, 0 not yet made.'
+
 expect_exit 2 "$PROGRAM" compare missing
 expect_text err 'no such file or folder'
 
