@@ -1,11 +1,13 @@
 // Decides whether a work had a named owner throughout a period.
 import ./dates { Date }
 import ./events
+import ./history
 import ./holes { Hole }
 import ./names
+import ./narrowing
 import ./ranges { Day, Range }
 import ./sightings
-import ./timeline { Stay, Timeline }
+import ./timeline { Stay, Timeline, fits_stays }
 
 // What the gallery wants to know of each work.
 pub data Question { period: Range, held_by: Text? = none }
@@ -44,6 +46,47 @@ pub fn Audit.verdict(self) -> Verdict {
 }
 
 pub fn of(timeline: Timeline, made: Date?, question: Question) -> Audit {
+  // **A documented work had a named owner on each day of the period** since it could have been
+  // made, in every history in which its current owner still has it.
+  claim every days: [Int], day: Day {
+    if result.verdict() == :documented
+        and fits_stays(days, timeline.stays)
+        and question.period.allows(day)
+        and narrowing.first_day(dates.range_of(made).earliest) <= day
+        and is_still_held(day, days, timeline.stays, question.held_by) {
+      holes.has_named_owner(day, days, timeline.stays)
+    }
+  }
+
+  // **No named owner had the work on a day that's called certain.**
+  claim every days: [Int] {
+    if fits_stays(days, timeline.stays) and result is :checked(_, found) {
+      every hole in found { holes.is_unowned(hole.certain, days, timeline.stays) }
+    }
+  }
+
+  // **Everyone who had the work on a day of that period is listed.**
+  claim every days: [Int], day: Day {
+    if result is :checked(holders, _)
+        and fits_stays(days, timeline.stays)
+        and question.period.allows(day)
+        and narrowing.first_day(dates.range_of(made).earliest) <= day {
+      every index in 0..timeline.stays.size {
+        if history.began(index, days) <= day <= history.ended(index, days) { holders.has(index) }
+      }
+    }
+  }
+
+  // **A work is called not yet made only if the whole period is before its making.**
+  claim every day: Day {
+    if result.verdict() == :not_yet_made and question.period.allows(day) {
+      day < narrowing.first_day(dates.range_of(made).earliest)
+    }
+  }
+
+  // A work that has no history would meet all of those, so it's never checked.
+  claim if not timeline.contradictions.is_empty() { result is :unchecked(:contradiction) }
+
   if has_contradiction(timeline) { return :unchecked(:contradiction) }
   first_day = dates.range_of(made).earliest
   if has_record_before(timeline, first_day) { return :unchecked(:before_made) }
@@ -56,6 +99,19 @@ pub fn of(timeline: Timeline, made: Date?, question: Question) -> Audit {
   }
 
   :checked(holders_in(stays, period), found)
+}
+
+// What --held-by adds to the records: if the last entry is a named owner with that name and no
+// written end, then it hadn't parted with the work before this day.
+spec fn is_still_held(day: Int, days: [Int], stays: [Stay], held_by: Text?) -> Bool {
+  name = held_by else return true
+  last = stays.last()?.entry else return true
+  if last.is_named_owner()
+      and last.span.end is none
+      and not names.is_anonymous(name)
+      and names.name_key(name) == names.name_key(last.name) {
+    day <= history.ended(stays.size - 1, days)
+  }
 }
 
 fn has_contradiction(timeline: Timeline) -> Bool {
@@ -79,11 +135,19 @@ fn ends_with_current_owner(stays: [Stay], held_by: Text?) -> Bool {
 }
 
 fn holders_in(stays: [Stay], period: Range) -> List<Size> {
+  claim every index, stay in stays {
+    if may_have_had_it(stay, period) { result.has(index) }
+  }
+
   var holders = List<Size>()
   for index, stay in stays {
-    time = Range { earliest: stay.start.range.earliest, latest: stay.end.range.latest }
-    if time.overlap(period) is not none { holders.push(index) }
+    if may_have_had_it(stay, period) { holders.push(index) }
   }
 
   holders
+}
+
+fn may_have_had_it(stay: Stay, period: Range) -> Bool {
+  time = Range { earliest: stay.start.range.earliest, latest: stay.end.range.latest }
+  time.overlap(period) is not none
 }

@@ -1,9 +1,10 @@
 // Finds the times in a period for which the line has no named owner.
 import ./coverage
 import ./dates
+import ./history
 import ./narrowing { Finding }
 import ./ranges { Day, Range }
-import ./timeline { Showing, Stay }
+import ./timeline { Showing, Stay, entries_of, fits_stays }
 
 // The time between two named owners, which are none for the work's making and for today.
 pub data Hole {
@@ -22,8 +23,44 @@ fn event_on(day: Day) -> Finding { Finding { range: Range { earliest: day, lates
 
 // None of the dates may be disputed.
 pub fn holes_of(stays: [Stay], period: Range) -> List<Hole> {
+  // **Each day of the period has a named owner, or is a possible day of a hole.**
+  claim every days: [Int], day: Day {
+    if fits_stays(days, stays) and period.allows(day) {
+      has_named_owner(day, days, stays) or any hole in result { hole.explains(day, days, stays) }
+    }
+  }
+
+  // **No named owner had the work on a certain day.**
+  claim every days: [Int] {
+    if fits_stays(days, stays) {
+      every hole in result { is_unowned(hole.certain, days, stays) }
+    }
+  }
+
   var holes = List<Hole>(), previous: Size? = none, is_owned = false
   for index, stay in stays {
+    invariant are_successive(previous, index, stays)
+    invariant if is_owned {
+      previous is some(owner) and every at in owner + 1..index {
+        stays[at].entry.role == :dealer and stays[at].entry.link == :direct
+      }
+    }
+
+    invariant every days: [Int], day: Day {
+      if fits_stays(days, stays)
+          and period.allows(day)
+          and previous is some(owner)
+          and day <= history.ended(owner, days) {
+        has_named_owner(day, days, stays) or any hole in holes { hole.explains(day, days, stays) }
+      }
+    }
+
+    invariant every days: [Int] {
+      if fits_stays(days, stays) {
+        every hole in holes { is_unowned(hole.certain, days, stays) }
+      }
+    }
+
     if stay.entry.link == :gap { is_owned = false }
     if stay.entry.role == :dealer { continue }
     if not stay.entry.is_named_owner() {
@@ -43,8 +80,73 @@ pub fn holes_of(stays: [Stay], period: Range) -> List<Hole> {
   holes
 }
 
+pub spec fn has_named_owner(day: Int, days: [Int], stays: [Stay]) -> Bool {
+  any index, stay in stays {
+    stay.entry.is_named_owner() and history.began(index, days) <= day <= history.ended(index, days)
+  }
+}
+
+pub spec fn is_unowned(certain: Range?, days: [Int], stays: [Stay]) -> Bool {
+  every day: Int {
+    if certain is some(range) and range.allows(day) { not has_named_owner(day, days, stays) }
+  }
+}
+
+// The hole that runs to today only explains days on which every named owner had parted with it.
+pub spec fn Hole.explains(self, day: Int, days: [Int], stays: [Stay]) -> Bool {
+  @possible.allows(day)
+    and if @next is none {
+      every index, stay in stays {
+        if stay.entry.is_named_owner() { history.ended(index, days) < day }
+      }
+    }
+}
+
+// `previous` is the last named owner before `next`, if there's any.
+spec fn are_successive(previous: Size?, next: Int, stays: [Stay]) -> Bool {
+  next <= stays.size
+    and (if previous is some(owner) { owner < next and stays[owner].entry.is_named_owner() })
+    and every at in 0..next {
+      if stays[at].entry.is_named_owner() { previous is some(owner) and at <= owner }
+    }
+}
+
+proof fn owners_are_in_order(days: [Int], stays: [Stay]) {
+  require fits_stays(days, stays)
+
+  claim every later in 0..stays.size, earlier in 0..later {
+    if stays[earlier].entry.role == :owner and stays[later].entry.role == :owner {
+      history.ended(earlier, days) <= history.began(later, days)
+    }
+  } by {
+    if stays[earlier].entry.role == :owner and stays[later].entry.role == :owner {
+      history.owners_never_overlap(days, entries_of(stays), earlier, later)
+    }
+  }
+}
+
 // This is none if the hole has no possible day in the period.
 fn hole_between(previous: Size?, next: Size?, stays: [Stay], period: Range) -> Hole? {
+  proved require are_successive(previous, next else stays.size, stays)
+  proved require if next is some(owner) { owner < stays.size and stays[owner].entry.role == :owner }
+
+  claim every days: [Int], day: Day {
+    if fits_stays(days, stays)
+        and period.allows(day)
+        and (if previous is some(owner) { history.ended(owner, days) < day })
+        and (if next is some(owner) { day < history.began(owner, days) }) {
+      result is some(hole) and hole.explains(day, days, stays)
+    }
+  } by {
+    owners_are_in_order(days, stays)
+  }
+
+  claim every days: [Int] {
+    if fits_stays(days, stays) and result is some(hole) { is_unowned(hole.certain, days, stays) }
+  } by {
+    owners_are_in_order(days, stays)
+  }
+
   start = if previous is some(owner) { stays[owner].end } else { long_ago }
   end = if next is some(owner) { stays[owner].start } else { far_ahead }
   whole = coverage.period_between(start, end) else panic("a disputed work isn't searched for holes")
@@ -58,6 +160,9 @@ data OutsideLoan { exhibition: Size, days: Range }
 
 // None of the exhibitions may be disputed.
 pub fn with_leads(holes: [Hole], showings: [Showing]) -> List<Hole> {
+  claim result.size == holes.size
+  claim every index, hole in result { Hole { ..hole, leads: holes[index].leads } == holes[index] }
+
   var loans = List<OutsideLoan>()
   for index, showing in showings {
     if showing.lender is not :not_in_line { continue }

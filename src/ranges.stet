@@ -31,6 +31,10 @@ pub fn Range.is_inside(self, outer: Range) -> Bool {
 
 // The days that are in both, if there are any.
 pub fn Range.overlap(self, other: Range) -> Range? {
+  claim every day: Int {
+    (result is some(shared) and shared.allows(day)) == (@allows(day) and other.allows(day))
+  }
+
   earliest = if @earliest is some(day) { max(day, other.earliest else day) } else { other.earliest }
   latest = if @latest is some(day) { min(day, other.latest else day) } else { other.latest }
   if is_crossed(earliest, latest) { none } else { Range { earliest, latest } }
