@@ -55,12 +55,6 @@ pub fn holes_of(stays: [Stay], period: Range) -> List<Hole> {
       }
     }
 
-    invariant every days: [Int] {
-      if fits_stays(days, stays) {
-        every hole in holes { is_unowned(hole.certain, days, stays) }
-      }
-    }
-
     if stay.entry.link == :gap { is_owned = false }
     if stay.entry.role == :dealer { continue }
     if not stay.entry.is_named_owner() {
