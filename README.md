@@ -2,17 +2,19 @@
 
 Reads the one-line histories that a gallery keeps of its works. It narrows their vague dates by the
 neighbouring entries and by exhibitions, names the evidence for each, and explains contradictions
-and undocumented periods. It replaces the reader in python/provenance.py, and can compare the two.
+and undocumented periods. It audits who owned each work in a period. It replaces the reader in
+python/provenance.py, and can compare the two.
 
 Building needs Python 3.11 or later and a C compiler. Keep the whole out/ folder together.
 
     stet release -o out/provenance
     out/provenance timeline examples/gallery.txt   # each work's timeline
     out/provenance compare examples/gallery.txt    # where the old and new readers differ
+    out/provenance audit examples/gallery.txt '1933 to 1945'   # who owned each work then
 
-Both exit with 1 if something needs a look (a contradiction, an unreadable line or a difference), as
-the invented works in that file do. A gap alone doesn't count. They exit with 2 if the catalogue
-can't be read, and with 3 if output was lost. `-` reads standard input:
+Each exits with 1 if something needs a look, as the invented works in that file do. For the first
+two, that's a contradiction, an unreadable line or a difference, and a gap alone doesn't count. All
+exit with 2 if the catalogue can't be read, and with 3 if output was lost. `-` reads standard input:
 
     out/provenance timeline - <<'END'
     work: Pears
@@ -106,6 +108,52 @@ any case. Other wordings of doubt aren't recognised, so `Perhaps Cy Roe`, `"Cy R
 Only named owners account for an exhibition's time. So a lender who isn't in the line is no
 contradiction while an unnamed owner had the work.
 
+## The audit
+`audit CATALOGUE PERIOD [--held-by NAME]` says whether each work had a named owner throughout a
+period. PERIOD is `DATE` or `DATE to DATE`, without qualifiers, and runs from the first day allowed
+to the last. Anything else, or a backward period, exits with 2.
+
+    out/provenance audit - '1933 to 1945' <<'END'
+    work: Pears
+    line: Ada Vane, Ghent, 1900 to 1934. [Roux, Paris, 1936 to 1950]; Ben Keel, 1950 to 1970.
+    exhibition: 1942 | Winter Salon | Otto Frey
+    END
+
+That lists each entry that may have had the work in the period, then the holes, and then the totals:
+
+    Pears: UNDOCUMENTED
+      May have had it then:
+        1. Owner: Ada Vane, Ghent
+        2. Dealer, not owner: Roux, Paris
+      No named owner between Ada Vane (entry 1) and Ben Keel (entry 3):
+        certainly: 1935 to 1945
+        possibly: 1934 to 1945
+        lead: Otto Frey lent it to Winter Salon, 1942 (exhibition 1)
+
+    0 documented, 0 uncertain, 1 undocumented, 0 unchecked, 0 not yet made.
+
+- There's a *hole* before the first named owner, after the last, and between two if a gap or an
+  unnamed owner separates them. With no named owner, all time is one hole. It's measured like a gap,
+  by the narrowed dates, whose evidence `timeline` shows. It's then cut to the period, and dropped
+  if no possible day is left.
+- A *lead* is an exhibition whose lender is identified but isn't in the line, and whose written
+  dates overlap what's left of the hole's possible days.
+- `--held-by` names the current owner, who is matched as a lender is. If the last entry is a named
+  owner with that name and no written end, the hole after it is dropped, unless it has a lead.
+- A work's `made:` date may have any qualifier. Days before the first that it allows are cut from
+  that work's period. `timeline` and `compare` only check that the row can be read.
+
+A work gets the first verdict that applies. The audit exits with 0 if every work is DOCUMENTED or
+NOT YET MADE, and otherwise with 1.
+
+| Verdict | When |
+|-|-|
+| UNCHECKED | its line can't be read, its timeline has a contradiction, or a written date lies wholly before it was made |
+| NOT YET MADE | none of its period is left |
+| UNDOCUMENTED | a hole has a certain day |
+| UNCERTAIN | any hole remains |
+| DOCUMENTED | no hole remains |
+
 ## What's proved
 The proofs cover every input, in calls that return. A *history* is a day for each start and end,
 which fits the written dates, the punctuation and the loans, by the rules in src/history.stet and
@@ -149,6 +197,15 @@ what's said here of histories then promises nothing):
   That every such exhibition is found is only tested, and so are the dates that are used for it when
   there's no history.
 
+Auditing, from the timeline to the verdict (which names are anonymous or doubted is only tested):
+- If a work is DOCUMENTED, then in every history a named owner had it on each day of its period.
+  With `--held-by`, that's every history in which a matching last entry hadn't yet parted with it.
+- In no history does a named owner have the work on a day that's called certain.
+- Every entry that has the work on a day of its period, in any history, is among those who may have
+  had it, unless the work is UNCHECKED.
+- A work is NOT YET MADE only if the whole period is before the first day that `made:` allows. One
+  with a contradiction between two dates is UNCHECKED.
+
 Comparing:
 - A line is called the same only if both readers accept it and find the same entries. When both
   accept it, the comparison finds exactly the positions whose entries differ.
@@ -157,10 +214,13 @@ Comparing:
 - All printing, and the exit codes. For 5,000 drawn works, every line of the timeline's page is
   checked against a plain model of the rules: each range, each record cited, each gap, dealer,
   exhibition and contradiction.
+- The rest of the audit: that it reports no more holes, possible days or entries than it should,
+  that it finds every certain day and every lead, and its other reasons for UNCHECKED. For 5,000
+  drawn works, every line of it is checked against a plain model too.
 - That a well-formed line is accepted, with the right names, places and dates, and that a full stop
   right before a comma never makes a gap.
 - Which fields join the name, and which are refused as part of a date.
 - That both readers recover whatever the Python module writes, and the module itself.
-- Reading the catalogue, and that no input makes the program panic or hang.
+- Reading the catalogue and the period, and that no input makes the program panic or hang.
 
 What Python returns is checked against its types on every call.
