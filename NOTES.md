@@ -7,11 +7,11 @@
 2. Should a gap after a short word that isn't listed be refused? `Cmdr. John Keel` and
    `Ada Vane, Ph.D., Ghent` each gain an owner and a gap, and the timeline gives no warning. Refusing
    them would also refuse `Ada. Ben`. The gallery could add its own words to the list instead.
-3. Should `--held-by` be overruled by an outside loan that's not in the period? Only a lead keeps the
-   last hole, so `Wexcombe Museum, 1920` is DOCUMENTED for 1933 to 1945 even if Otto Frey lent the
-   work in 1932 or 1946. That loan suggests that the museum hasn't had it all along.
-4. Should a period that runs past today be refused? The audit doesn't know today's date, so with
-   `--held-by` it takes the current owner to have the work on future days too.
+3. Should a phrase that doesn't begin its entry be refused? `then sold to Ben` and `Ada sold to Ben`
+   are taken for other wordings, so each is one name, and `Ada, sold to Ben` is Ada of "sold to Ben".
+   So `then by descent to private collection` still passes the audit as a named owner.
+4. Should a last entry with a written end gain leads from outside the period, if it has the
+   `--held-by` name? It doesn't, since `--held-by` never drops that hole. No verdict depends on it.
 
 ## Rules that must always hold
 1. A gap is never presented as a direct transfer.
@@ -22,7 +22,7 @@
 6. Dates that contradict each other are reported, and a disputed date never narrows another.
 7. Whenever the old reader and the new one read a line differently, the comparison says so.
 8. Whatever the gallery's writer writes is read back as the same entries by both readers, even a
-   place called "March" or "III".
+   place called "March" or "III", or a name such as "Sold to Order".
 9. A listed title at the start of a name, or a full stop just before a comma, never makes an owner
    or a gap.
 10. An anonymous lender never narrows a date or shortens a gap.
@@ -31,6 +31,8 @@
 12. A work is never called DOCUMENTED if its records, with `--held-by`, allow a day of its period
     without a named owner.
 13. No named owner can have owned the work on a day listed under `certainly:`.
+14. A listed phrase before a name, such as `sold to`, is never printed or matched as part of that name.
+15. A line with no listed phrase outside quotes is read just as it was before there were phrases.
 
 ## Other rules
 - A plain date allows any day of its year or month. Years run from 1000 to 2999, and months are
@@ -45,6 +47,15 @@
   `John D. Keel`, so both names need quotes.
 - An abbreviation right after an ampersand or an apostrophe is doubtful too, as in `V&A. Ben`. But
   the S of a possessive is no initial, so `ROUX'S. Ben` has a gap.
+- A phrase says how the work came, and not from whom. So it never closes a gap, settles a disputed
+  semicolon or makes a dealer an owner. The line above the entry keeps its warning, and adds the way.
+- A dealer's phrase may be inside or before the brackets, as in `[sold to Roux]` or `sold to [Roux]`.
+- Any spaces may separate a phrase's words. A hyphen or an apostrophe doesn't end a word, so
+  `Sold to-day` is a name.
+- A phrase that's followed by another, or by a full stop, has no name after it. So
+  `sold to given to Ben` and `sold to., 1930` are refused.
+- A title's or an initial's full stop is doubtful if a phrase comes next, as in `Mr. B. Sold to Ben`.
+- Phrases belong to the line. A lender and the `--held-by` NAME are taken as they're written.
 - A direct transfer happens on one day. Everything before a gap ends by the time that anything after
   it begins. A line's final full stop is optional, and says nothing.
 - A dealer after a gap, or at the start of a line, held the work for an owner who isn't recorded.
@@ -75,6 +86,8 @@
   neither.
 - As a lead, an exhibition runs from the first day of its first written date to the last day of its
   last. So `1950` and `until 1950` are both just that year, and `before 1950` is any earlier day.
+- The hole after the current owner also has a lead in each outside lender's exhibition whose first day
+  is later than the last day of that owner's narrowed start. A start with no last day gains none.
 - `--held-by` matches the last entry even if earlier entries have that name too. An anonymous NAME
   matches nothing.
 - A period is backward only if it has no day, so `May 1940 to 1940` is May to December. It's checked
@@ -90,9 +103,11 @@
 - No name or place can hold a semicolon, a bracket or a double quote, even inside quotes.
 - The old reader doesn't learn new abbreviations, so the comparison shows where it takes a title for
   an owner. The writer quotes a name or a place that ends in any that either reader knows.
-- The writer also quotes a place that would join the name, or be refused as part of the date.
+- The writer also quotes a place that would join the name, or be refused as part of the date, and a
+  name that begins with a phrase.
 - The writer refuses a date that wouldn't be read back, such as the year 999 or a day with no month.
 - The comparison goes by position. Where the readers differ and both accept the line, it offers the
-  line as Python would write the new reader's entries, if both then read that the same.
+  line as Python would write the new reader's entries, if both then read that the same. So it
+  offers none for a line with a phrase, which the writer would lose.
 - A catalogue's rows can end in LF, CR LF or CR.
 - Control characters in a catalogue are printed as U+FFFD.
