@@ -68,6 +68,7 @@ fn differing_positions(old_entries: [Entry], new_entries: [Entry]) -> List<Int> 
 }
 
 // Has Python write the entries. Its line is only offered if both readers get them back from it.
+// So there's none if an entry has a phrase, which Python neither writes nor reads.
 fn rewrite(wanted: [Entry]) -> Text? {
   line = OldModule.write_line(wanted) catch _ { return none }
   expected = Reading.read(wanted)

@@ -70,3 +70,8 @@ test "a difference in any one part of an entry is shown" {
   expect not comparison.is_same
   expect comparison.lines[1].trim_prefix("  old: ") != comparison.lines[2].trim_prefix("  new: ")
 }
+
+test "no rewritten line is offered if it would lose a phrase" {
+  line = each("Sold to Ada; (Roux).", "Ada; given to (Roux).", `Ada.Ben; sold to "Cy".`)
+  expect not printed(line).contains("would agree")
+}

@@ -1,6 +1,7 @@
 // What a provenance line says about each person or firm that had the work.
 import ./dates { Span }
 import ./names
+import ./phrases { Manner }
 
 // A dealer held the work without owning it.
 pub type Role = owner | dealer
@@ -13,6 +14,7 @@ pub data Entry {
   place: Text = "",
   role: Role = :owner,
   link: Link = :gap,
+  manner: Manner? = none,  // What the phrase before the name says, if there's one.
   span: Span = Span {},
 }
 

@@ -819,3 +819,109 @@ test "an unchecked work is given the first reason that applies" with scenarios {
 
   expect_audit("'1933 to 1945'", works, printed, exit_code: 1)
 }
+
+test "quoted words and other wordings stay part of the name" with scenarios {
+  works = """
+    work: Figs
+    line: Ada Vane, 1900; "Sold to Order", 1910; Given Tolley, 1920; by descent, 1930; purchased by Cy Roe, 1940 to 1950.
+    """
+
+  printed = """
+    Figs
+      Nothing is recorded before this.
+      1. Owner: Ada Vane
+         from   1900
+         until  1910 (no date is written)
+                  since Sold to Order acquired it in 1910 (entry 2)
+      | direct transfer
+      2. Owner: Sold to Order
+         from   1910
+         until  1920 (no date is written)
+                  since Given Tolley acquired it in 1920 (entry 3)
+      | direct transfer
+      3. Owner: Given Tolley
+         from   1920
+         until  1930 (no date is written)
+                  since by descent acquired it in 1930 (entry 4)
+      | direct transfer
+      4. Owner: by descent
+         from   1930
+         until  1940 (no date is written)
+                  since purchased by Cy Roe acquired it in 1940 (entry 5)
+      | direct transfer
+      5. Owner: purchased by Cy Roe
+         from   1940
+         until  1950
+      Nothing is recorded after this.
+    """
+
+  expect_printed("timeline", works, printed)
+}
+
+test "a phrase with no name after it is refused" with scenarios {
+  works = """
+    work: Limes
+    line: Ada Vane, 1900; sold to, 1930.
+    """
+
+  printed = """
+    Limes
+      UNREADABLE: a name or a place is missing
+    """
+
+  expect_printed("timeline", works, printed, exit_code: 1)
+}
+
+test "a name is audited without its phrase" with scenarios {
+  works = """
+    work: Quinces
+    line: Ada Vane, 1900; by descent to private collection, 1930; given to Wexcombe Museum, 1960.
+    work: Medlars
+    line: Ada Vane, 1900; by descent to Ben Vane, 1930; sold to Cy Roe, 1960.
+    exhibition: 1935 | Winter Salon | Ben Vane
+    work: Sloes
+    line: Ada Vane, 1900; bequeathed to Wexcombe Museum, 1920.
+    """
+
+  printed = """
+    Quinces: UNDOCUMENTED
+      May have had it then:
+        2. Owner: private collection
+      No named owner between Ada Vane (entry 1) and Wexcombe Museum (entry 3):
+        certainly: 1933 to 1945
+        possibly: 1933 to 1945
+
+    Medlars: DOCUMENTED
+      May have had it then:
+        2. Owner: Ben Vane
+
+    Sloes: DOCUMENTED
+      May have had it then:
+        2. Owner: Wexcombe Museum
+
+    2 documented, 0 uncertain, 1 undocumented, 0 unchecked, 0 not yet made.
+    """
+
+  expect_audit("'1933 to 1945' --held-by 'Wexcombe Museum'", works, printed, exit_code: 1)
+}
+
+test "compare shows where the old reader keeps a phrase in the name" with scenarios {
+  works = """
+    work: Pears
+    line: Ada Vane, 1900; sold to Ben Keel, Ghent, 1930.
+    work: Figs
+    line: Ada Vane, 1900; "Sold to Order", 1910.
+    """
+
+  printed = """
+    Pears
+      Entry 2 differs.
+        old: owner "sold to Ben Keel" of "Ghent", 1930, by direct transfer
+        new: owner "Ben Keel" of "Ghent", 1930, by direct transfer
+
+    Figs
+      Both readers find the same 2 entries.
+    """
+
+  expect_printed("compare", works, printed, exit_code: 1)
+}

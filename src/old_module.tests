@@ -30,6 +30,7 @@ table Word   | text: Str {
   numeral    | "III"
   circa      | "c"
   until      | "until"
+  phrase     | "sold to"
   month      | "March"
   year       | "1920"
   space      | " "

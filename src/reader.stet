@@ -3,6 +3,7 @@
 import unicode
 import ./dates { Span }
 import ./entries { Entry, Link, Role }
+import ./phrases { Manner }
 import ./punctuation
 
 // Why a line was refused. Each text is the part of the line that's at fault.
@@ -105,7 +106,8 @@ fn read_entry(text: Str, link: Link) -> Entry {
   claim if succeeds { not text.has(';') }
 
   role: Role = if text.bytes.any(is_bracket) { :dealer } else { :owner }
-  var fields = split_fields(if role == :dealer { inside_brackets(text) } else { text })
+  (manner, body) = unwrap(text, role)
+  var fields = split_fields(body)
   var span = Span {}
   last = unicode.trim(fields[fields.size - 1])
   if fields.size > 1 and looks_like_dates(last) {
@@ -124,7 +126,16 @@ fn read_entry(text: Str, link: Link) -> Entry {
 
   name = words[..name_end].join(", ")
   place = words[name_end..].join(", ")
-  Entry { name, place, role, link, span }
+  Entry { name, place, role, link, manner, span }
+}
+
+// Takes off an entry's phrase and a dealer's brackets, which may come in either order.
+fn unwrap(text: Str, role: Role) -> (Manner?, Str) {
+  (outer, rest) = phrases.split(text)
+  inside = if role == :dealer { inside_brackets(rest) } else { rest }
+  (manner, body) = if outer is none { phrases.split(inside) } else { (outer, inside) }
+  if phrases.begins(body) { fail Refusal.blank_field }  // The first phrase has no name after it.
+  (manner, body)
 }
 
 fn is_bracket(byte: u8) -> Bool { byte is '[' | ']' | '(' | ')' }

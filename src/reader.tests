@@ -296,3 +296,46 @@ test "Python writes any word of a date as a name or a place so that it stays one
     expect OldModule.split_line(line) == written
   }
 }
+
+test "a phrase isn't part of the name, whether it's inside or before a dealer's brackets" {
+  expect read_line(`By descent to Ada, Jr., Ghent; [sold to Roux]. Given to ("Roe 2", Paris)`) == [
+    Entry { name: "Ada, Jr.", place: "Ghent", manner: :descent },
+    Entry { name: "Roux", role: :dealer, link: :direct, manner: :sale },
+    Entry { name: "Roe 2", place: "Paris", role: :dealer, manner: :gift },
+  ]
+}
+
+test "a phrase needs a name after it" {
+  entry = each(
+    "sold to",
+    "sold to , Ghent",
+    "sold to.",
+    "sold to., 1930",
+    `sold to ""`,
+    "[sold to]",
+    "[sold to.]",
+    "sold to []",
+    "sold to given to Ben",
+    "sold to [sold to Roux]",
+  )
+
+  expect read_line("Ada; {entry}{each("; Ben", ". Ben", ".")}") fails :blank_field
+}
+
+test "words that are quoted, or don't begin an entry, are no phrase" {
+  expect read_line(`"Sold to Order", sold to Ben; given to "given to"; Ada sold to Ben`) == [
+    Entry { name: "Sold to Order", place: "sold to Ben" },
+    Entry { name: "given to", link: :direct, manner: :gift },
+    Entry { name: "Ada sold to Ben", link: :direct },
+  ]
+}
+
+test "Python writes a name that begins with any phrase so that it stays whole" {
+  phrase = each(Manner.all).phrase.replace(" ", each(" ", "  ", "\u{a0}"))
+  start = each(copy phrase, phrase[..1].upper_ascii() + phrase[1..])
+  name = start + each("", " Ben", "-day", ". Ben", ", Ben")
+  written = [Entry { name, place: name }, Entry { name, role: :dealer }]
+  line = OldModule.write_line(written)
+  expect read_line(line) == written
+  expect OldModule.split_line(line) == written
+}

@@ -1,0 +1,44 @@
+// The phrases that may come before a name, to say how the work was passed on.
+import unicode
+
+// README.md lists these, and the writer in python/provenance.py has to know them too.
+pub table Manner | phrase: Str     | label: Str {
+  descent        | "by descent to" | "by descent"
+  sale           | "sold to"       | "by sale"
+  gift           | "given to"      | "by gift"
+  bequest        | "bequeathed to" | "by bequest"
+}
+
+// Takes off the phrase that the text begins with, if there's one, and returns the rest too.
+pub fn split(text: Str) -> (Manner?, Str) {
+  for manner in Manner.all {
+    if after_phrase(text, manner.phrase) is some(rest) { return (manner, rest) }
+  }
+
+  (none, text)
+}
+
+pub fn begins(text: Str) -> Bool { split(text).0 is not none }
+
+fn after_phrase(text: Str, phrase: Str) -> Str? {
+  var rest = text
+  for index, wanted in phrase.words().list() {
+    (word, after) = split_first_word(rest)
+    if word != wanted and not (index == 0 and is_capitalised(word, wanted)) { return none }
+    rest = after
+  }
+
+  // A full stop that stayed with the last word, as in "sold to.,", is no name.
+  rest.trim_prefix(".")
+}
+
+fn split_first_word(text: Str) -> (Str, Str) {
+  (_, trimmed) = unicode.split_prefix_where(text, char => char.is_space())
+  unicode.split_prefix_where(trimmed, char => not ends_word(char))
+}
+
+fn ends_word(char: Char) -> Bool { char.is_space() or char is ',' | '.' | ';' | '"' | '[' | '(' }
+
+fn is_capitalised(word: Str, wanted: Str) -> Bool {
+  word.equals_no_case_ascii(wanted) and word.ends_with(wanted[1..])
+}
