@@ -3,6 +3,7 @@
 // Taking a gap's full stop for an abbreviation's would join two entries and hide the gap. So a full
 // stop stays in a name only where the entry can't have ended, and a doubtful one is refused.
 import unicode
+import ./phrases
 
 // README.md lists these words, and the writer in python/provenance.py has to know them too.
 const titles: List<Text> = [
@@ -73,15 +74,25 @@ fn after_stop(before: Str, after: Str, position: Position) -> Position {
   part = last_part(word)
   if not is_prefix(part) and not suffixes.has(part) { return :entry_start }
 
-  // As in "Dr. J.-P. Keel, St. Ives". X stands for an anonymous owner, so it may end a name.
-  if others.chars.all(is_word_break) and word != "X" {
-    if is_prefix(word) and position is :entry_start | :name_start { return :name_start }
-    if place_titles.has(word) and position == :place_start { return :inside }
+  // As in "sold to Dr. J.-P. Keel, St. Ives". X stands for an anonymous owner, so it may end a
+  // name. A phrase after the full stop may begin the next entry.
+  if word != "X" and not phrases.begins(after) {
+    is_in_name = position is :entry_start | :name_start
+    if is_in_name and is_prefix(word) and has_no_name(others) { return :name_start }
+    if position == :place_start and place_titles.has(word) and others.chars.all(is_word_break) {
+      return :inside
+    }
   }
 
   // As in "Washington D.C.; Ada".
   if is_initial(word) and is_initial(after.cut('.').0) { return :inside }
   fail DoubtfulStop { word }
+}
+
+// Says whether the start of an entry has no word in it, apart from a phrase.
+fn has_no_name(text: Str) -> Bool {
+  (_, words) = unicode.split_prefix_where(text, is_word_break)
+  phrases.split(words).1.chars.all(is_word_break)
 }
 
 fn is_prefix(word: Str) -> Bool {
@@ -159,12 +170,12 @@ pub spec fn is_doubtful(text: Str, at: Int) -> Bool {
   after = text[at + 1..]
   word = split_last_word(before).1
   not (keeps_stop_anywhere(before, after)
-    or (is_leading(before) and is_title_or_initial(word) and begins_name(text, start))
-    or (is_leading(before) and place_titles.has(word) and start > 0 and text[start - 1] == ',')
+    or (leads_name(before, after) and begins_name(text, start))
+    or (leads_place(before, after) and start > 0 and text[start - 1] == ',')
     or (is_initial(word) and is_initial(after.cut('.').0)))
 }
 
-// Since the entry began, there have been only titles and initials.
+// Since the entry began, there have been only a phrase, titles and initials.
 spec fn begins_name(text: Str, start: Int) -> Bool {
   decreases start
 
@@ -173,8 +184,7 @@ spec fn begins_name(text: Str, start: Int) -> Bool {
   if not is_mark(text, at) or text[at] != '.' { return false }
   before = text[after_last_mark(text, at)..at]
   not keeps_stop_anywhere(before, text[start..])
-    and is_leading(before)
-    and is_title_or_initial(split_last_word(before).1)
+    and leads_name(before, text[start..])
     and begins_name(text, after_last_mark(text, at))
 }
 
@@ -189,10 +199,17 @@ spec fn is_title_or_initial(word: Str) -> Bool {
   is_initial(word) or titles.has(word) or place_titles.has(word)
 }
 
-// The word is the first since the previous mark, and isn't the anonymous X.
-spec fn is_leading(before: Str) -> Bool {
+// A title or an initial, but not the anonymous X. It's the first word since the previous mark,
+// apart from a phrase, and no phrase follows it.
+spec fn leads_name(before: Str, after: Str) -> Bool {
   (others, word) = split_last_word(before)
-  others.chars.all(is_word_break) and word != "X"
+  is_title_or_initial(word) and word != "X" and has_no_name(others) and not phrases.begins(after)
+}
+
+// St, Mt or Ft. It's the first word since the previous mark, and no phrase follows it.
+spec fn leads_place(before: Str, after: Str) -> Bool {
+  (others, word) = split_last_word(before)
+  place_titles.has(word) and others.chars.all(is_word_break) and not phrases.begins(after)
 }
 
 spec fn is_mark(text: Str, at: Int) -> Bool {

@@ -100,3 +100,21 @@ test "no two letters are taken for an initial" {
     }
   }
 }
+
+test "titles and initials can begin a name that follows a phrase" {
+  start = each("sold to ", " By descent to ", "[given to ", "bequeathed to (", "sold to[")
+  expect marked("Ada; {start}Dr. J.-P. Keel. Ben") == "Ada| {start}Dr. J.-P. Keel| Ben"
+  expect entry_ends("{start}X. Ben") fails DoubtfulStop { word: "X" }
+  expect entry_ends("{start}John D. Keel") fails DoubtfulStop { word: "D" }
+}
+
+test "a title is still doubtful after other words, and in a place" {
+  start = each("purchased by ", "by descent ", "then sold to ", "sold to-", "Ada, sold to ")
+  expect entry_ends("{start}St. John") fails DoubtfulStop { word: "St" }
+}
+
+test "a full stop is doubtful if a phrase comes next, so that it hides no gap" {
+  (before, word) = each(("Mr. ", "B"), ("sold to ", "Col"), ("Ada, ", "St"))
+  expect entry_ends("{before}{word}. {each("Sold to", "given to")} Ben") fails DoubtfulStop { word }
+  expect marked("{before}{word}. Given Tolley") == "{before}{word}. Given Tolley"
+}

@@ -339,3 +339,32 @@ test "Python writes a name that begins with any phrase so that it stays whole" {
   expect read_line(line) == written
   expect OldModule.split_line(line) == written
 }
+
+fn draw_phrase(manner: Manner) -> Text {
+  phrase = manner.phrase.replace(" ", sim.one_of([" ", "  ", "\u{a0}"]))
+  sim.one_of([copy phrase, phrase[..1].upper_ascii() + phrase[1..]])
+}
+
+test "abbreviations are read after a phrase just as they are without it" (manner: Manner) {
+  (open, close) = sim.one_of([("", ""), ("[", "]"), ("(", ")")])
+  name = sim.one_of([draw_name(), "\"{draw_name()}\""])
+  before = sim.one_of(["", "Ada; ", "Ada. "])
+  after = "{close}{sim.one_of([".", "; Cy", ". Cy"])}"
+  start = sim.one_of(["{open}{draw_phrase(manner)} ", "{draw_phrase(manner)} {open}"])
+  var expected = read_line("{before}{open}{name}{after}")
+  expected[if before.is_empty() { 0 } else { 1 }].manner = manner
+  expect read_line("{before}{start}{name}{after}") == expected
+}
+
+test "a phrase changes nothing else in any short jumble, whether it's accepted or refused" {
+  start = each(Fragment.all).text + each(Fragment.all).text
+  for third in Fragment.all {
+    for fourth in Fragment.all {
+      rest = "{start}{third.text}{fourth.text}; Ben"
+      expected: List<Entry>? = read_line("Ada; {rest}") catch _ { none }
+      found: List<Entry>? = read_line("Ada; sold to {rest}") catch _ { none }
+      expect found?.get(1)?.manner == if found is none { none } else { some(Manner.sale) }
+      expect found?.map(entry => Entry { ..entry, manner: none }) == expected
+    }
+  }
+}
