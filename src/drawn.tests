@@ -3,6 +3,7 @@ import random
 import ./catalogue { Exhibition }
 import ./dates { Date, Qualifier, Span }
 import ./entries { Entry, Link }
+import ./phrases { Manner }
 import ./reader
 import ./timeline { Timeline }
 
@@ -49,6 +50,10 @@ pub fn draw_work(seed: Size) -> Work {
     work.exhibitions.push(exhibition)
   }
 
+  for edit entry in work.entries {
+    if rng.below(3) == 0 { entry.manner = Manner.all[rng.below(4)] }
+  }
+
   work
 }
 
@@ -81,6 +86,7 @@ pub fn Work.timeline(self) -> Timeline {
     }
 
     var fields = copy entry.name
+    if entry.manner is some(manner) { fields = "{manner.phrase} {fields}" }
     if not entry.place.is_empty() { fields.add(", {entry.place}") }
     if entry.span != Span {} { fields.add(", {entry.span.describe()}") }
     text.add(if entry.role == :dealer { "[{fields}]" } else { fields })

@@ -925,3 +925,70 @@ test "compare shows where the old reader keeps a phrase in the name" with scenar
 
   expect_printed("compare", works, printed, exit_code: 1)
 }
+
+test "an heir's loan is matched to the name without its phrase" with scenarios {
+  works = """
+    work: Pears
+    line: Ada Vane, 1900; by descent to Ben Vane, Ghent, around 1930; Wexcombe Museum, 1960.
+    exhibition: 1932 | Winter Salon | Ben Vane
+    """
+
+  printed = """
+    Pears
+      Nothing is recorded before this.
+      1. Owner: Ada Vane
+         from   1900
+         until  between 1925 and 1932 (no date is written)
+                  not before 1925, since Ben Vane acquired it around 1930 (entry 2)
+                  not after 1932, since Ben Vane lent it to Winter Salon in 1932 (exhibition 1)
+      | direct transfer, by descent
+      2. Owner: Ben Vane, Ghent
+         from   between 1925 and 1932 (written: around 1930)
+                  not after 1932, since Ben Vane lent it to Winter Salon in 1932 (exhibition 1)
+         until  1960 (no date is written)
+                  since Wexcombe Museum acquired it in 1960 (entry 3)
+      | direct transfer
+      3. Owner: Wexcombe Museum
+         from   1960
+         until  1960 or later (no date is written)
+                  not before 1960, since Wexcombe Museum acquired it in 1960 (entry 3)
+      Nothing is recorded after this.
+      Exhibition 1: Winter Salon, 1932
+         Lent by Ben Vane (entry 2).
+    """
+
+  expect_printed("timeline", works, printed)
+}
+
+test "each phrase is printed above its entry" with scenarios {
+  works = """
+    work: Plums
+    line: Ada Vane, 1900; sold to Dr. T. Vell, Ghent, 1910; Given to "John D. Keel", 1920; bequeathed to Wexcombe Museum, 1930 to 1940.
+    """
+
+  printed = """
+    Plums
+      Nothing is recorded before this.
+      1. Owner: Ada Vane
+         from   1900
+         until  1910 (no date is written)
+                  since Dr. T. Vell acquired it in 1910 (entry 2)
+      | direct transfer, by sale
+      2. Owner: Dr. T. Vell, Ghent
+         from   1910
+         until  1920 (no date is written)
+                  since John D. Keel acquired it in 1920 (entry 3)
+      | direct transfer, by gift
+      3. Owner: John D. Keel
+         from   1920
+         until  1930 (no date is written)
+                  since Wexcombe Museum acquired it in 1930 (entry 4)
+      | direct transfer, by bequest
+      4. Owner: Wexcombe Museum
+         from   1930
+         until  1940
+      Nothing is recorded after this.
+    """
+
+  expect_printed("timeline", works, printed)
+}

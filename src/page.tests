@@ -4,6 +4,7 @@ import ./dates
 import ./drawn { draw_work }
 import ./model as plain { Days, Model, far, lenders_of, owner_before, steps_of, ties_of }
 import ./narrowing { Rule }
+import ./phrases { Manner }
 import ./report
 
 type Page { lines: List<Text>, at: Size = 0 }
@@ -133,8 +134,21 @@ fn Page.expect_reason(edit self, side: Str, is_right: fn(Days) -> Bool) -> Text 
   record else ""
 }
 
+// What the line above an entry gains from its phrase, which goes in place of the star.
+fn addition(manner: Manner?, pattern: Str) -> Text {
+  known = manner else return ""
+  pattern.replace("*", match known {
+    :descent => "by descent"
+    :sale => "by sale"
+    :gift => "by gift"
+    :bequest => "by bequest"
+  })
+}
+
 fn Page.expect_gap(edit self, model: Model, next: Int) {
-  @expect_line(": GAP. Nothing records how it reached {model.work.entries[next].name}.")
+  entry = model.work.entries[next]
+  how = addition(entry.manner, ", except that it came *")
+  @expect_line(": GAP. Nothing records how it reached {entry.name}{how}.")
   (before, after) = model.gap_sides(next) else {
     @expect_line(":   Its length is unknown, since a date beside it is disputed.")
     return
@@ -152,14 +166,16 @@ fn Page.expect_gap(edit self, model: Model, next: Int) {
 fn Page.expect_entry(edit self, model: Model, index: Int) {
   entry = model.work.entries[index]
   if index == 0 {
-    @expect_line("Nothing is recorded before this.")
+    how = addition(entry.manner, ", except that it came *")
+    @expect_line("Nothing is recorded before this{how}.")
   } else if entry.link == :gap {
     @expect_gap(model, index)
   } else if model.is_direct(index) {
-    @expect_line("| direct transfer")
+    @expect_line("| direct transfer" + addition(entry.manner, ", *"))
   } else {
     @expect_line(
       "? The line has a semicolon here, but the date is disputed, so there may be a gap."
+        + addition(entry.manner, " It came *.")
     )
   }
 
@@ -274,6 +290,10 @@ test "the drawn works have every kind of line" {
     "certainly undocumented",
     "Its length is unknown",
     "may be a gap",
+    "transfer, by ",
+    "before this, except",
+    "may be a gap. It came",
+    "Ada, except that",
     "still owned it",
     "doesn't say who owned",
     "who isn't identified",

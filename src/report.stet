@@ -48,12 +48,16 @@ fn history_lines(timeline: Timeline) -> List<Text> {
   lines
 }
 
+// A phrase says how the work came, but not from whom, so it takes no warning away.
 fn arrival_line(stay: Stay) -> Text {
+  how = stay.entry.manner?.label
+  exception = how.map(label => ", except that it came {label}") else ""
   match stay.arrival {
-    :first => "Nothing is recorded before this."
-    :direct => "| direct transfer"
+    :first => "Nothing is recorded before this{exception}."
+    :direct => "| direct transfer" + (how.map(label => ", {label}") else "")
     :disputed => "? The line has a semicolon here, but the date is disputed, so there may be a gap."
-    :gap => ": GAP. Nothing records how it reached {stay.entry.name}."
+      + (how.map(label => " It came {label}.") else "")
+    :gap => ": GAP. Nothing records how it reached {stay.entry.name}{exception}."
   }
 }
 
