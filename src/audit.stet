@@ -93,8 +93,10 @@ pub fn of(timeline: Timeline, made: Date?, question: Question) -> Audit {
   period = question.period.overlap(Range { earliest: first_day }) else return :not_yet_made
 
   stays = timeline.stays
-  var found = holes.with_leads(holes.holes_of(stays, period), timeline.showings)
-  if ends_with_current_owner(stays, question.held_by) {
+  is_held = ends_with_current_owner(stays, question.held_by)
+  acquired_by = if is_held { stays[stays.size - 1].start.range.latest } else { none }
+  var found = holes.with_leads(holes.holes_of(stays, period), timeline.showings, acquired_by)
+  if is_held {
     found.retain(hole => hole.next is not none or not hole.leads.is_empty())
   }
 

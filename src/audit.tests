@@ -36,8 +36,46 @@ test "a current owner closes only the last hole, and only if no end is written" 
 }
 
 test "a loan that's no lead doesn't keep the hole after the current owner" {
-  loan = "exhibition: " + each("1932 | Salon | Cy", "1946 | Salon | Cy", "1940 | Salon | Unknown")
+  loan = "exhibition: " + each(
+    "1940 | Salon | Unknown",
+    "1946 | Salon | Unknown",
+    "1946 | Salon",
+    "1919 | Salon | Cy",
+    "31 December 1920 | Salon | Cy",
+    "around 1925 | Salon | Cy",
+    "before 1930 | Salon | Cy",
+  )
+
   expect audit_of("Ben, 1920.", [loan], held_by: "Ben").verdict() == :documented
+}
+
+// The leads of each hole, when Ben is the current owner and Cy lent the work at these times.
+fn leads_of(line: Str, times: [Str], held_by: Text? = "Ben") -> List<List<Size>> {
+  rows = times.map(when => "exhibition: {when} | Salon | Cy")
+  :checked(_, found) = audit_of(line, rows.map(row => row[..]), held_by) else panic("unchecked")
+  found.map(hole => hole.leads)
+}
+
+test "a loan after the current owner's start is a lead, even outside the period" {
+  when = each("1 January 1921", "1932", "1946", "2999", "around 1926", "after 1950", "until 1950")
+  expect leads_of("Ben, 1920.", [when]) == [[0]]
+  expect leads_of("Ben, 1920.", ["1950", "1910", "1940", "1930"]) == [[0, 2, 3]]
+}
+
+test "a later loan is measured from the narrowed start, which needs a last day" {
+  expect leads_of("Ada, 1900 to 1922; Ben, around 1925.", ["1923"]) == [[0]]
+  expect leads_of("Ada, 1900; Ben, after 1920.", ["1950"]) == []
+}
+
+test "a later loan is a lead for no other hole, and only with a current owner" {
+  expect leads_of("Ada, 1900 to 1935. Ben, 1940.", ["1950"]) == [[], [0]]
+  expect leads_of("Ben, 1920.", ["1950"], held_by: each(none, some("Ada"))) == [[]]
+  expect leads_of(each("Ben, 1920 to 1940.", "Ben, 1900; [Ben, 1920]."), ["1950"]) == [[]]
+}
+
+test "a later loan doesn't keep a hole that has no possible day in the period" {
+  expect leads_of("Ada, 1900; Ben, 1946.", ["1950"]) == []
+  expect leads_of("Ada, 1900; Ben, 31 December 1945.", ["1950"]) == [[0]]
 }
 
 test "a work is not yet made if the first day that it allows is after the period" {

@@ -100,10 +100,11 @@ fn Case.expected_hole(self, previous: Int, next: Int, period: Days) -> List<Text
   }
 
   possible = cut(start.first, end.last, period) else return []
-  leads = @expected_leads(possible)
   is_current = previous == entries.size - 1
     and entries[previous].name == @held_by
     and entries[previous].span.end is none
+  leads =
+    @expected_leads(possible, if is_current { @model.events[2 * previous].known.last } else { far })
   if is_current and leads.is_empty() { return [] }
 
   var lines: List<Text> = ["No named owner between {from} and {to}:"]
@@ -115,14 +116,15 @@ fn Case.expected_hole(self, previous: Int, next: Int, period: Days) -> List<Text
   lines + leads
 }
 
-fn Case.expected_leads(self, possible: Days) -> List<Text> {
+// A loan that's wholly after the day `since` is a lead too.
+fn Case.expected_leads(self, possible: Days, since: Int) -> List<Text> {
   var lines = List<Text>()
   for index, shown in @model.work.exhibitions {
     lender = shown.lender else continue
     if lender == "Unknown" or not lenders_of(@model.work, index).is_empty() { continue }
     written = [shown.span.start, shown.span.end].filter(date => date is not none)
     (first, last) = (Days.of(written[0]).first, Days.of(written[written.size - 1]).last)
-    if cut(first, last, possible) is none { continue }
+    if cut(first, last, possible) is none and first <= since { continue }
     when = shown.span.describe()
     lines.push("  lead: {lender} lent it to {shown.title}, {when} (exhibition {index + 1})")
   }

@@ -152,8 +152,9 @@ fn hole_between(previous: Size?, next: Size?, stays: [Stay], period: Range) -> H
 // dates.
 data OutsideLoan { exhibition: Size, days: Range }
 
-// None of the exhibitions may be disputed.
-pub fn with_leads(holes: [Hole], showings: [Showing]) -> List<Hole> {
+// None of the exhibitions may be disputed. `acquired_by` is the last day on which the current owner
+// may have got the work, if that's known. Any later loan is a lead for the hole that runs to today.
+pub fn with_leads(holes: [Hole], showings: [Showing], acquired_by: Day? = none) -> List<Hole> {
   claim result.size == holes.size
   claim every index, hole in result { Hole { ..hole, leads: holes[index].leads } == holes[index] }
 
@@ -167,7 +168,11 @@ pub fn with_leads(holes: [Hole], showings: [Showing]) -> List<Hole> {
   }
 
   holes.map(hole => {
-    leads = loans.filter(loan => loan.days.overlap(hole.possible) is not none)
+    leads = loans.filter(loan => {
+      loan.days.overlap(hole.possible) is not none
+        or (hole.next is none and ranges.is_crossed(loan.days.earliest, acquired_by))
+    })
+
     Hole { ..hole, leads: leads.map(loan => loan.exhibition) }
   })
 }

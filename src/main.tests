@@ -992,3 +992,41 @@ test "each phrase is printed above its entry" with scenarios {
 
   expect_printed("timeline", works, printed)
 }
+
+test "an outside loan after the current owner's start keeps the last hole" with scenarios {
+  works = """
+    work: Grapes
+    line: Wexcombe Museum, 1920.
+    exhibition: 1932 | Winter Salon | Otto Frey
+    exhibition: 1946 | Spring Salon | Ida Roe
+    work: Melons
+    line: Wexcombe Museum, around 1925.
+    exhibition: 1930 | Winter Salon | Otto Frey
+    exhibition: 1950 | Spring Salon | Private collection
+    work: Capers
+    line: Ada Vane, 1900; Wexcombe Museum, 1950.
+    exhibition: 1960 | Winter Salon | Otto Frey
+    """
+
+  printed = """
+    Grapes: UNCERTAIN
+      May have had it then:
+        1. Owner: Wexcombe Museum
+      No named owner between Wexcombe Museum (entry 1) and today:
+        possibly: 1933 to 1945
+        lead: Otto Frey lent it to Winter Salon, 1932 (exhibition 1)
+        lead: Ida Roe lent it to Spring Salon, 1946 (exhibition 2)
+
+    Melons: DOCUMENTED
+      May have had it then:
+        1. Owner: Wexcombe Museum
+
+    Capers: DOCUMENTED
+      May have had it then:
+        1. Owner: Ada Vane
+
+    2 documented, 1 uncertain, 0 undocumented, 0 unchecked, 0 not yet made.
+    """
+
+  expect_audit("'1933 to 1945' --held-by 'Wexcombe Museum'", works, printed, exit_code: 1)
+}
