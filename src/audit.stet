@@ -58,6 +58,19 @@ pub fn of(timeline: Timeline, made: Date?, question: Question) -> Audit {
     }
   }
 
+  // **--held-by isn't relied on if an outsider lent the work after the last entry got it.** Such a
+  // work is only documented if its records alone give it a named owner on each of those days.
+  claim every days: [Int], day: Day {
+    if result.verdict() == :documented
+        and fits_stays(days, timeline.stays)
+        and question.period.allows(day)
+        and narrowing.first_day(dates.range_of(made).earliest) <= day
+        and timeline.stays.last()?.start.range.latest is some(acquired_by)
+        and any showing in timeline.showings { holes.is_outside_loan_after(showing, acquired_by) } {
+      holes.has_named_owner(day, days, timeline.stays)
+    }
+  }
+
   // **No named owner had the work on a day that's called certain.**
   claim every days: [Int] {
     if fits_stays(days, timeline.stays) and result is :checked(_, found) {

@@ -158,8 +158,25 @@ pub fn with_leads(holes: [Hole], showings: [Showing], acquired_by: Day? = none) 
   claim result.size == holes.size
   claim every index, hole in result { Hole { ..hole, leads: holes[index].leads } == holes[index] }
 
+  // **A later loan is never missed.**
+  claim every at, showing in showings {
+    if acquired_by is some(day) and is_outside_loan_after(showing, day) {
+      every hole in result {
+        if hole.next is none { hole.leads.has(at) }
+      }
+    }
+  }
+
   var loans = List<OutsideLoan>()
   for index, showing in showings {
+    invariant every done in 0..index {
+      if acquired_by is some(day) and is_outside_loan_after(showings[done], day) {
+        any loan in loans {
+          loan.exhibition == done and ranges.is_crossed(loan.days.earliest, acquired_by)
+        }
+      }
+    }
+
     if showing.lender is not :not_in_line { continue }
     span = showing.exhibition.span
     earliest = dates.range_of(span.start else span.end).earliest
@@ -175,4 +192,13 @@ pub fn with_leads(holes: [Hole], showings: [Showing], acquired_by: Day? = none) 
 
     Hole { ..hole, leads: leads.map(loan => loan.exhibition) }
   })
+}
+
+// The lender is identified but isn't in the line, and the first date that's written is after the
+// day.
+pub spec fn is_outside_loan_after(showing: Showing, day: Int) -> Bool {
+  span = showing.exhibition.span
+  showing.lender is :not_in_line
+    and dates.range_of(span.start else span.end).earliest is some(first)
+    and day < first
 }

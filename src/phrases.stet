@@ -11,6 +11,10 @@ pub table Manner | phrase: Str     | label: Str {
 
 // Takes off the phrase that the text begins with, if there's one, and returns the rest too.
 pub fn split(text: Str) -> (Manner?, Str) {
+  // **Nothing is taken off but a phrase,** and that never has a semicolon in it.
+  claim if result.0 is none { result.1 == text }
+  claim if text.has(';') { result.1.has(';') }
+
   for manner in Manner.all {
     if after_phrase(text, manner.phrase) is some(rest) { return (manner, rest) }
   }

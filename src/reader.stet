@@ -131,6 +131,20 @@ fn read_entry(text: Str, link: Link) -> Entry {
 
 // Takes off an entry's phrase and a dealer's brackets, which may come in either order.
 fn unwrap(text: Str, role: Role) -> (Manner?, Str) {
+  claim if succeeds and text.has(';') { result.1.has(';') }
+
+  // **No phrase is left for the name to begin with.**
+  claim if succeeds { not phrases.begins(result.1) }
+
+  // **With no phrase, only the brackets are taken off.**
+  claim if succeeds and result.0 is none {
+    if role == :dealer {
+      inside_brackets(text) returns inside and result.1 == inside
+    } else {
+      result.1 == text
+    }
+  }
+
   (outer, rest) = phrases.split(text)
   inside = if role == :dealer { inside_brackets(rest) } else { rest }
   (manner, body) = if outer is none { phrases.split(inside) } else { (outer, inside) }
