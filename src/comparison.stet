@@ -32,8 +32,7 @@ pub fn compare(line: Str) -> Comparison {
   var lines = List<Text>()
   for at in positions {
     lines.push("Entry {at + 1} differs.")
-    lines.push("  old: {describe_entry(old_entries.get(at))}")
-    lines.push("  new: {describe_entry(new_entries.get(at))}")
+    lines.append(describe_difference(old_entries.get(at), new_entries.get(at)))
   }
 
   if rewrite(new_entries) is some(text) { lines.push("Both would agree on: {text}") }
@@ -84,6 +83,14 @@ fn describe_reading(reader_name: Str, reading: Reading) -> List<Text> {
       lines
     }
   }
+}
+
+// A phrase shows in the old reader's name, so it's only mentioned if nothing else differs.
+fn describe_difference(old_entry: Entry?, new_entry: Entry?) -> List<Text> {
+  old_text = describe_entry(old_entry)
+  var new_text = describe_entry(new_entry)
+  if new_text == old_text and new_entry?.manner is some(manner) { new_text.add(", {manner.label}") }
+  ["  old: {old_text}", "  new: {new_text}"]
 }
 
 fn describe_entry(found: Entry?) -> Text {

@@ -75,3 +75,11 @@ test "no rewritten line is offered if it would lose a phrase" {
   line = each("Sold to Ada; (Roux).", "Ada; given to (Roux).", `Ada.Ben; sold to "Cy".`)
   expect not printed(line).contains("would agree")
 }
+
+test "a phrase is shown if it's the only difference, as when the readers are out of step" {
+  expect printed("Ada.Ben; sold to Cy; Cy").contains("""
+    Entry 3 differs.
+      old: owner "Cy", undated, by direct transfer
+      new: owner "Cy", undated, by direct transfer, by sale
+    """)
+}
