@@ -31,6 +31,11 @@ save(
     ". ".join(f"{name(n)}, {1001 + n // 20}" for n in numbers),
     [(1000, "Otto")] + [(2500, "Otto")] * COUNT,
 )
+save(
+    "phrases",
+    "; ".join(f"sold to Dr. T. {name(n)}, {1000 + n // 20}" for n in numbers) + "; given to Ada, 2000",
+    [(2500, "Otto")] * COUNT,
+)
 END
 
 # Takes a catalogue, the timeline's exit code, and a text with the number of lines that have it.
@@ -48,6 +53,13 @@ check backward 1 '. Owner: ' 20000
 check one_name 0 'more than one entry' 20000
 check joined 0 'more than one entry' 20000
 
+# The readers differ on a line with phrases, so this one has its own check.
+"$PROGRAM" timeline phrases > out
+[ "$(grep -c '^  | direct transfer, by sale$' out)" = 19999 ] || { echo "phrases: timeline"; exit 1; }
+code=0
+"$PROGRAM" compare phrases > out || code=$?
+[ "$code $(grep -c 'differs' out)" = "1 20001" ] || { echo "phrases: compare"; exit 1; }
+
 # The same for an audit, whose period has all of their dates but the loans in 2500.
 check_audit() {
   code=0
@@ -60,3 +72,4 @@ check_audit many_works 1 'Pears: UNDOCUMENTED' 20000
 check_audit long_line 1 'Dealer, not owner' 13333
 check_audit backward 1 'Its records contradict each other.' 1
 check_audit many_holes 1 'No named owner between' 20001
+check_audit phrases 1 'lead: Otto lent it' 20000
