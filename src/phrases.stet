@@ -15,7 +15,9 @@ pub fn split(text: Str) -> (Manner?, Str) {
   claim if result.0 is none { result.1 == text }
   claim if text.has(';') { result.1.has(';') }
 
+  initial = skip_spaces(text).get(0)?.lower_ascii()
   for manner in Manner.all {
+    if initial != manner.phrase[0] { continue }  // This quickly rules out most names.
     if after_phrase(text, manner.phrase) is some(rest) { return (manner, rest) }
   }
 
@@ -37,9 +39,10 @@ fn after_phrase(text: Str, phrase: Str) -> Str? {
 }
 
 fn split_first_word(text: Str) -> (Str, Str) {
-  (_, trimmed) = unicode.split_prefix_where(text, char => char.is_space())
-  unicode.split_prefix_where(trimmed, char => not ends_word(char))
+  unicode.split_prefix_where(skip_spaces(text), char => not ends_word(char))
 }
+
+fn skip_spaces(text: Str) -> Str { unicode.split_prefix_where(text, char => char.is_space()).1 }
 
 fn ends_word(char: Char) -> Bool { char.is_space() or char is ',' | '.' | ';' | '"' | '[' | '(' }
 
