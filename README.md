@@ -47,6 +47,31 @@ only the name is needed.
 | `1920`, `1920 to 1931`, `until 1931` | when the work came, when it came and went, or when it went |
 | `1920`, `May 1920`, `2 May 1920` | a date, which may follow `before`, `after`, `around` or `c.` |
 | `"John D. Keel"`, `"Studio 54"` | a name or a place with digits or punctuation in it |
+| `Ada; sold to Ben` | how the work was passed on |
+
+### Phrases
+An entry may begin with one of these phrases. They're whole words, and the first letter may be a
+capital.
+
+| Phrase | Printed as |
+|-|-|
+| `by descent to` | by descent |
+| `sold to` | by sale |
+| `given to` | by gift |
+| `bequeathed to` | by bequest |
+
+The phrase isn't part of the name, which is read, printed, matched to lenders and audited as if it
+weren't there. `timeline` gives it in the line above the entry, as in `| direct transfer, by sale`.
+A gap is still a gap, and `[sold to Roux]` is still a dealer. A phrase with no name after it is
+refused.
+
+Words inside quotes are never a phrase, so write `"Sold to Order"` for a name like that. Other
+wordings stay part of the name, such as `purchased by`, just `by descent`, `Sold To` and
+`then sold to`. So `purchased by Cy Roe` doesn't match Cy Roe's loans, and
+`purchased by private collection` counts as a named owner.
+
+The old reader doesn't know the phrases, so `compare` shows the names as different. It offers no
+rewritten line then, since that would lose the phrase.
 
 ### Abbreviations
 These are all the abbreviations that are known, with capitals as shown.
@@ -63,8 +88,8 @@ comma, a semicolon, a closing bracket or a second full stop. So `Cambridge, Mass
 quotes, `Mass.; Ben` is a direct transfer, and `Mass.. Ben` is a gap.
 
 Anywhere else, as in `Ada Hon. Ben Roe`, `John D. Keel` or `P.&D. Roux`, a known abbreviation's full
-stop may or may not be a gap, so the line is refused until the name is in quotes. There are two
-limits:
+stop may or may not be a gap, so the line is refused until the name is in quotes. So it is if a
+phrase comes next, as in `Mr. B. Sold to Ben`. There are two limits:
 
 - Any other abbreviation in mid-name needs quotes, or its full stop is read as a gap. Write
   `"Cmdr. John Keel"`.
@@ -113,6 +138,9 @@ contradiction while an unnamed owner had the work.
 period. PERIOD is `DATE` or `DATE to DATE`, without qualifiers, and runs from the first day allowed
 to the last. Anything else, or a backward period, exits with 2.
 
+A period may run past today, since the audit doesn't know today's date. With `--held-by`, it then
+takes the current owner to have the work on those future days too.
+
     out/provenance audit - '1933 to 1945' <<'END'
     work: Pears
     line: Ada Vane, Ghent, 1900 to 1934. [Roux, Paris, 1936 to 1950]; Ben Keel, 1950 to 1970.
@@ -140,6 +168,9 @@ That lists each entry that may have had the work in the period, then the holes, 
   dates overlap what's left of the hole's possible days.
 - `--held-by` names the current owner, who is matched as a lender is. If the last entry is a named
   owner with that name and no written end, the hole after it is dropped, unless it has a lead.
+  That hole also gains leads from outside the period: any exhibition whose lender is identified but
+  isn't in the line, and whose written dates lie wholly after that entry's narrowed start. It's
+  still dropped if it has no possible day in the period.
 - A work's `made:` date may have any qualifier. Days before the first that it allows are cut from
   that work's period. `timeline` and `compare` only check that the row can be read.
 
@@ -163,8 +194,10 @@ Reading a line:
 - In an accepted line, every semicolon makes one direct transfer, and nothing else does. Every full
   stop outside quotes makes one gap, unless it's the final one or belongs to its word by the rules
   above. A line with a doubtful one is refused. Picking out the word before a full stop, and telling
-  whether it's an abbreviation or a word of a name, are only tested. The two limits above still
-  apply, so an unquoted name can hide a gap or make one.
+  whether it's an abbreviation or a word of a name, are only tested. So is recognising a phrase. The
+  two limits above still apply, so an unquoted name can hide a gap or make one.
+- The text that an entry's name is read from never begins with a phrase, which is checked on every
+  call. If no phrase is found, that text is the whole entry, less a dealer's brackets.
 - An entry is an owner exactly when it has no bracket. A timeline keeps each entry's role, and each
   of its gaps, whatever the dates are.
 - A date allows just the days that its qualifier, year, month and day mean. Reading those from its
@@ -200,6 +233,7 @@ what's said here of histories then promises nothing):
 Auditing, from the timeline to the verdict (which names are anonymous or doubted is only tested):
 - If a work is DOCUMENTED, then in every history a named owner had it on each day of its period.
   With `--held-by`, that's every history in which a matching last entry hadn't yet parted with it.
+  If an outsider's loan is wholly after that entry's narrowed start, it's every history again.
 - In no history does a named owner have the work on a day that's called certain.
 - Every entry that has the work on a day of its period, in any history, is among those who may have
   had it, unless the work is UNCHECKED.
@@ -215,10 +249,11 @@ Comparing:
   checked against a plain model of the rules: each range, each record cited, each gap, dealer,
   exhibition and contradiction.
 - The rest of the audit: that it reports no more holes, possible days or entries than it should,
-  that it finds every certain day and every lead, and its other reasons for UNCHECKED. For 5,000
-  drawn works, every line of it is checked against a plain model too.
+  that it finds every certain day and just the right leads, and its other reasons for UNCHECKED. For
+  5,000 drawn works, every line of it is checked against a plain model too.
 - That a well-formed line is accepted, with the right names, places and dates, and that a full stop
   right before a comma never makes a gap.
+- Which words are a phrase, and that a phrase changes nothing else in how a line is read.
 - Which fields join the name, and which are refused as part of a date.
 - That both readers recover whatever the Python module writes, and the module itself.
 - Reading the catalogue and the period, and that no input makes the program panic or hang.
