@@ -186,35 +186,43 @@ NOT YET MADE, and otherwise with 1.
 | DOCUMENTED | no hole remains |
 
 ## What's proved
-The proofs cover every input, in calls that return. A *history* is a day for each start and end,
-which fits the written dates, the punctuation and the loans, by the rules in src/history.stet and
-src/loans.stet. Those rules never allow two owners at once.
+The proofs cover every input, in calls that return. Many speak of a *history*, which is one way that
+things could have gone: a day for each start and end, which fits the written dates, the punctuation
+and the loans. In a history there are never two owners at once, and an owner goes on owning while a
+directly following dealer holds the work. The rules are in src/history.stet and src/loans.stet.
+
+Two limits apply throughout:
+- A history has to fit a loan only if its lender has exactly one entry. Any other loan is checked by
+  itself, so two that can't both be true may go unreported, even in a DOCUMENTED work.
+- Which spellings are the same name, and which names are anonymous or doubted, are only tested.
 
 Reading a line:
 - In an accepted line, every semicolon makes one direct transfer, and nothing else does. Every full
   stop outside quotes makes one gap, unless it's the final one or belongs to its word by the rules
   above. A line with a doubtful one is refused. Picking out the word before a full stop, and telling
-  whether it's an abbreviation or a word of a name, are only tested. So is recognising a phrase. The
-  two limits above still apply, so an unquoted name can hide a gap or make one.
-- The text that an entry's name is read from never begins with a phrase, which is checked on every
-  call. If no phrase is found, that text is the whole entry, less a dealer's brackets.
+  whether it's an abbreviation or a word of a name, are only tested. The two limits under
+  Abbreviations still apply, so an unquoted name can hide a gap or make one.
+- A phrase at the start of an entry is never left there when the name is read. That's checked on
+  every call. An entry with no phrase loses only a dealer's brackets. Recognising a phrase is only
+  tested.
 - An entry is an owner exactly when it has no bracket. A timeline keeps each entry's role, and each
   of its gaps, whatever the dates are.
 - A date allows just the days that its qualifier, year, month and day mean. Reading those from its
   words is only tested.
 
 Narrowing, from the entries and exhibitions to the finished timeline:
-- Each narrowed date stays inside the range that was written. Each end that moved names another
-  date that has that very limit, and that the line and the loans put on that side of it.
-- No day of any history is ruled out. A contradiction between two dates is reported exactly when
-  there's no history, and those two really can't both be true. If there's none, no range could be
-  narrower.
-- A date that's marked as disputed is left as written, and narrows nothing. A semicolon with such a
-  date isn't called direct. When records do contradict each other, just which dates get that mark
-  is only tested, and so are the reasons that are given.
+- Each narrowed date stays inside the range that was written. Each limit that moved names the
+  written date that it came from, and that date really does set that limit.
+- No day of any history is ruled out. If there's a history, no range could be narrower without
+  ruling one out.
+- A contradiction between two dates is reported exactly when there's no history, and those two
+  really can't both be true.
+- A date that's marked as disputed is left as written, and narrows nothing. A semicolon isn't called
+  direct if the next entry's start is disputed. When records do contradict each other, just which
+  dates get that mark is only tested, and so are the reasons that are given.
 - A loan is tied to an entry exactly when the lender isn't anonymous, and that's the only entry with
   the lender's name, leaving out anonymous entries. So an anonymous lender never narrows a date or
-  shortens a gap. Which spellings count as the same name, and which as anonymous, are only tested.
+  shortens a gap.
 
 Gaps, dealers and other exhibitions (if the records contradict each other there's no history, so
 what's said here of histories then promises nothing):
@@ -230,10 +238,11 @@ what's said here of histories then promises nothing):
   That every such exhibition is found is only tested, and so are the dates that are used for it when
   there's no history.
 
-Auditing, from the timeline to the verdict (which names are anonymous or doubted is only tested):
+Auditing, from the timeline to the verdict:
 - If a work is DOCUMENTED, then in every history a named owner had it on each day of its period.
-  With `--held-by`, that's every history in which a matching last entry hadn't yet parted with it.
-  If an outsider's loan is wholly after that entry's narrowed start, it's every history again.
+  With `--held-by`, that takes it on trust that a matching last entry has never parted with it.
+- `--held-by` isn't trusted if an identified lender who isn't in the line lent the work wholly after
+  the last entry's narrowed start. No loan is wholly after a start such as "1921 or later".
 - In no history does a named owner have the work on a day that's called certain.
 - Every entry that has the work on a day of its period, in any history, is among those who may have
   had it, unless the work is UNCHECKED.
@@ -255,7 +264,8 @@ Comparing:
   right before a comma never makes a gap.
 - Which words are a phrase, and that a phrase changes nothing else in how a line is read.
 - Which fields join the name, and which are refused as part of a date.
-- That both readers recover whatever the Python module writes, and the module itself.
+- That both readers recover whatever the Python module writes, the module itself, and the code that
+  hands its entries to `compare`.
 - Reading the catalogue and the period, and that no input makes the program panic or hang.
 
 What Python returns is checked against its types on every call.
