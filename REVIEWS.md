@@ -51,3 +51,66 @@ first. Each verdict is from `audit - '1933 to 1945'`.
 8. **An owner's own loan can be called a contradiction.** That happens to the lender `Ben Vane` with
    `by descent to her son, Ben Vane, 1930 to 1960`, which is "her son" of "Ben Vane". It also happens
    to the lender `Ada, Ghent` with `Ada, Ghent, 1900 to 1950`.
+
+## 9 January 2027, at 3a2c70e
+**Two small bugs were found, both in matching a lender's name.** Each calls sound records a
+contradiction. Each verdict below is from `audit - '1933 to 1945'`.
+
+### Bugs
+1. **Case isn't ignored in a Turkish name.**
+
+       work: Pears
+       line: Yılmaz, 1900 to 1950.
+       exhibition: 1920 | Salon | YILMAZ
+
+   README.md says that lenders are matched ignoring case, and YILMAZ is Yılmaz in capitals. So the
+   loan is entry 1's, and the work is DOCUMENTED. But `timeline` says that YILMAZ "isn't in the
+   line" and reports a CONTRADICTION, and the work is UNCHECKED. So it is with `Ali` and `ALİ`.
+   `--held-by YILMAZ` doesn't match `Yılmaz, 1900.` either, which stays UNCERTAIN.
+2. **The apostrophe `ʼ` (U+02BC) isn't ignored.** It looks like `’`, and is accepted without quotes.
+
+       work: Pears
+       line: OʼNeil, 1900 to 1950.
+       exhibition: 1920 | Salon | O'Neil
+
+   NOTES.md says that lenders are matched ignoring apostrophes, so this too is entry 1's loan, and
+   DOCUMENTED, as it is with `O’Neil` in the line. But it's a CONTRADICTION, and UNCHECKED. So it is
+   with the lenders `O’Neil` and `ONeil`.
+
+### What was tried
+This review looked where the last one didn't, and found nothing else wrong.
+- The release that README.md describes: moved, behind a link, with an empty or a hostile Python
+  environment, and without its Python folder. Odd arguments and file names, UTF-16, closed streams,
+  a pipe that stalls for 70 seconds, and the example catalogue cut short at every byte.
+- 60,000 works, dated to the day, month or year around leap days and the calendar's ends, against
+  a solver written for this review. It agreed on which works have contradicting dates, on every
+  range printed for the others, and on every certain day, and found no possible day left out.
+- 200,000 lines with no phrase outside quotes, but many near misses. Each has the same timeline as
+  it had before there were phrases, at ae091e1.
+- 608,000 lines from the Python writer, trying each character up to U+31FFF in a name and a place.
+  Both readers got back what it wrote.
+- Lenders spelled with other cases, accents, ligatures, quotes, apostrophes and hyphens.
+- A catalogue of 200,000 works. `compare` took 20 seconds, the others under 3, and each 214 MB.
+
+### For the owner to decide
+These follow the written rules, and aren't among the eight above. The worst come first.
+
+1. **A doubted entry can document the owner before it.** `Ada, 1900; probably Ben, 1950.` is
+   DOCUMENTED, and the audit lists only Ada. The only evidence that she kept it past 1900 is the
+   entry that's doubted, and without it the work is UNCERTAIN. Should such an entry narrow dates?
+2. **An anonymous owner passes as named if the city comes first.** `Ada, 1900; Paris, private
+   collection, 1930 to 1960.` is DOCUMENTED, with "Paris" as the owner. Should an anonymous wording
+   in a place be refused?
+3. **An outsider's loan can cover an owner's whole time, unreported.** With `Ada, 1930 to 1931.` and
+   `1920 to 1950 | Salon | Otto`, both can't be true. But no single day is certainly Ada's, so
+   `timeline` exits with 0. Rule 6 in NOTES.md promises more than that.
+4. **A work can be UNDOCUMENTED for years in which it may not have existed.** `Ada, 1944 to 1960.`
+   with `made: around 1940` gives `certainly: 1935 to 1943`, though Ada may have had it new. Should
+   certain days begin only after the last day that `made:` allows?
+5. **A work that comes back from a dealer splits its owner's time.** With `Ada, 1900; [Roux, 1910 to
+   1912]; Ada, 1912 to 1950.`, her loan from `1905 to 1920` is a contradiction. Yet the same page has
+   her owning it throughout.
+6. **A placeholder is an identified lender.** With `Ada, 1900 to 1950.`, a loan in 1920 by `?`, `-`,
+   `n/a` or `""` makes the work UNCHECKED. Should a lender with no letter or digit count as left out?
+7. **The line that `compare` offers can change a name.** If a tab separates the words of `Ada Vane`,
+   the offered line has U+FFFD there. Once that's pasted back, her own loan is a contradiction.
