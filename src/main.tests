@@ -1030,3 +1030,62 @@ test "an outside loan after the current owner's start keeps the last hole" with 
 
   expect_audit("'1933 to 1945' --held-by 'Wexcombe Museum'", works, printed, exit_code: 1)
 }
+
+test "a dealer's entry with a phrase is refused, wherever it stands" with scenarios {
+  works = """
+    work: Pears
+    line: Ada Vane, 1900; sold to [Roux, 1930]; Wexcombe Museum, 1960.
+    work: Figs
+    line: Ada Vane, 1900. (Given to Roux, Paris, 1930); Ben Keel, 1960.
+    work: Plums
+    line: [by  descent to Roux, 1930].
+    """
+
+  printed = """
+    Pears
+      UNREADABLE: "sold to" passes ownership, but brackets mark a dealer, so remove one or the other
+
+    Figs
+      UNREADABLE: "given to" passes ownership, but brackets mark a dealer, so remove one or the other
+
+    Plums
+      UNREADABLE: "by descent to" passes ownership, but brackets mark a dealer, so remove one or the other
+    """
+
+  expect_printed("timeline", works, printed, exit_code: 1)
+}
+
+test "a sale to a dealer is unchecked, but an owner after a dealer may have a phrase"
+    with scenarios {
+  works = """
+    work: Quinces
+    line: "Goods sold to Order", 1900; resold to Cy Roe, 1934; ["Sold to Order", 1936]; sold to Ben Keel, 1940 to 1960.
+    work: Medlars
+    line: Ada Vane, 1900; sold to possibly Ben Keel, 1930 to 1960.
+    work: Pears
+    line: Ada Vane, 1900; [sold to Roux, 1930]; Wexcombe Museum, 1960.
+    """
+
+  printed = """
+    Quinces: DOCUMENTED
+      May have had it then:
+        1. Owner: Goods sold to Order
+        2. Owner: resold to Cy Roe
+        3. Dealer, not owner: Sold to Order
+        4. Owner: Ben Keel
+
+    Medlars: UNDOCUMENTED
+      May have had it then:
+        2. Owner: possibly Ben Keel
+      No named owner between Ada Vane (entry 1) and today:
+        certainly: 1933 to 1945
+        possibly: 1933 to 1945
+
+    Pears: UNCHECKED
+      Its line can't be read.
+
+    1 documented, 0 uncertain, 1 undocumented, 1 unchecked, 0 not yet made.
+    """
+
+  expect_audit("'1933 to 1945'", works, printed, exit_code: 1)
+}
