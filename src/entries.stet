@@ -9,6 +9,7 @@ pub type Role = owner | dealer
 // How the work came to an entry. Nothing is known before the first, so that has a gap too.
 pub type Link = direct | gap
 
+// Every phrase passes ownership, so a dealer can't have one.
 pub data Entry {
   name: Text,
   place: Text = "",
@@ -16,7 +17,7 @@ pub data Entry {
   link: Link = :gap,
   manner: Manner? = none,  // What the phrase before the name says, if there's one.
   span: Span = Span {},
-}
+} where role == :owner or manner is none
 
 // Only such an entry says whose the work was.
 pub fn Entry.is_named_owner(self) -> Bool {
