@@ -47,9 +47,8 @@
   `John D. Keel`, so both names need quotes.
 - An abbreviation right after an ampersand or an apostrophe is doubtful too, as in `V&A. Ben`. But
   the S of a possessive is no initial, so `ROUX'S. Ben` has a gap.
-- A phrase says how the work came, and not from whom. So it never closes a gap, settles a disputed
-  semicolon or makes a dealer an owner. The line above the entry keeps its warning, and adds the way.
-- A dealer's phrase may be inside or before the brackets, as in `[sold to Roux]` or `sold to [Roux]`.
+- A phrase says how the work came, and not from whom. So it never closes a gap or settles a disputed
+  semicolon. The line above the entry keeps its warning, and adds the way.
 - Any spaces may separate a phrase's words. A hyphen or an apostrophe doesn't end a word, so
   `Sold to-day` is a name.
 - A phrase that's followed by another, or by a full stop, has no name after it. So

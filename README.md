@@ -50,8 +50,8 @@ only the name is needed.
 | `Ada; sold to Ben` | how the work was passed on |
 
 ### Phrases
-An entry may begin with one of these phrases. They're whole words, and the first letter may be a
-capital.
+An owner's entry may begin with one of these phrases. They're whole words, and the first letter may
+be a capital.
 
 | Phrase | Printed as |
 |-|-|
@@ -62,8 +62,10 @@ capital.
 
 The phrase isn't part of the name, which is read, printed, matched to lenders and audited as if it
 weren't there. `timeline` gives it in the line above the entry, as in `| direct transfer, by sale`.
-A gap is still a gap, and `[sold to Roux]` is still a dealer. A phrase with no name after it is
-refused.
+A gap is still a gap. A phrase with no name after it is refused.
+
+Each phrase passes ownership, so a dealer's entry with one is refused, as `[sold to Roux]` and
+`sold to [Roux]` are. Remove the phrase or the brackets. The owner after a dealer may have a phrase.
 
 Words inside quotes are never a phrase, so write `"Sold to Order"` for a name like that. Other
 wordings stay part of the name, such as `purchased by`, just `by descent`, `Sold To` and

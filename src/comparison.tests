@@ -72,7 +72,7 @@ test "a difference in any one part of an entry is shown" {
 }
 
 test "no rewritten line is offered if it would lose a phrase" {
-  line = each("Sold to Ada; (Roux).", "Ada; given to (Roux).", `Ada.Ben; sold to "Cy".`)
+  line = each("Sold to Ada; (Roux).", "(Roux); given to Ada.", `Ada.Ben; sold to "Cy".`)
   expect not printed(line).contains("would agree")
 }
 

@@ -51,7 +51,7 @@ pub fn draw_work(seed: Size) -> Work {
   }
 
   for edit entry in work.entries {
-    if rng.below(3) == 0 { entry.manner = Manner.all[rng.below(4)] }
+    if entry.role == :owner and rng.below(3) == 0 { entry.manner = Manner.all[rng.below(4)] }
   }
 
   work

@@ -11,6 +11,7 @@ pub type Refusal =
   | doubtful_stop(Text)
   | doubtful_place(Text)
   | blank_field
+  | dealer_phrase(Manner)
   | stray_bracket(Text)
   | bad_dates(Text)
   | bad_words(Text)
@@ -21,6 +22,8 @@ pub fn Refusal.explain(self) -> Text {
       "the full stop in \"{word}.\" may or may not be a gap, so put that name or place in quotes"
     :doubtful_place(word) => "\"{word}\" may be a place or part of the date, so rewrite the date or put that place in quotes"
     :blank_field => "a name or a place is missing"
+    :dealer_phrase(manner) =>
+      "\"{manner.phrase}\" passes ownership, but brackets mark a dealer, so remove one or the other"
     :stray_bracket(text) => "brackets have to enclose one whole entry: {text}"
     :bad_dates(text) => "these aren't dates, and such a place would need quotes: {text}"
     :bad_words(text) =>
@@ -123,6 +126,8 @@ fn read_entry(text: Str, link: Link) -> Entry {
   if span != Span {} and name_end < fields.size and dates.may_belong_to_date(before_dates) {
     fail Refusal.doubtful_place(before_dates)
   }
+
+  if role == :dealer and manner is some(found) { fail Refusal.dealer_phrase(found) }
 
   name = words[..name_end].join(", ")
   place = words[name_end..].join(", ")

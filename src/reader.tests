@@ -297,11 +297,13 @@ test "Python writes any word of a date as a name or a place so that it stays one
   }
 }
 
-test "a phrase isn't part of the name, whether it's inside or before a dealer's brackets" {
-  expect read_line(`By descent to Ada, Jr., Ghent; [sold to Roux]. Given to ("Roe 2", Paris)`) == [
+test "a phrase isn't part of the name, and may follow a dealer" {
+  line = `By descent to Ada, Jr., Ghent; [Roux]; sold to Ben. Given to "Roe 2", Paris`
+  expect read_line(line) == [
     Entry { name: "Ada, Jr.", place: "Ghent", manner: :descent },
-    Entry { name: "Roux", role: :dealer, link: :direct, manner: :sale },
-    Entry { name: "Roe 2", place: "Paris", role: :dealer, manner: :gift },
+    Entry { name: "Roux", role: :dealer, link: :direct },
+    Entry { name: "Ben", link: :direct, manner: :sale },
+    Entry { name: "Roe 2", place: "Paris", manner: :gift },
   ]
 }
 
@@ -346,22 +348,31 @@ fn draw_phrase(manner: Manner) -> Text {
 }
 
 test "abbreviations are read after a phrase just as they are without it" (manner: Manner) {
-  (open, close) = sim.one_of([("", ""), ("[", "]"), ("(", ")")])
   name = sim.one_of([draw_name(), "\"{draw_name()}\""])
   before = sim.one_of(["", "Ada; ", "Ada. "])
-  after = "{close}{sim.one_of([".", "; Cy", ". Cy"])}"
-  start = sim.one_of(["{open}{draw_phrase(manner)} ", "{draw_phrase(manner)} {open}"])
-  var expected = read_line("{before}{open}{name}{after}")
+  after = sim.one_of([".", "; Cy", ". Cy"])
+  var expected = read_line("{before}{name}{after}")
   expected[if before.is_empty() { 0 } else { 1 }].manner = manner
-  expect read_line("{before}{start}{name}{after}") == expected
+  expect read_line("{before}{draw_phrase(manner)} {name}{after}") == expected
 }
 
-test "a phrase changes nothing else in any short jumble, whether it's accepted or refused" {
+test "a dealer's phrase is refused, inside or before the brackets" (manner: Manner) {
+  (open, close) = sim.one_of([("[", "]"), ("(", ")")])
+  name = sim.one_of([draw_name(), "\"{draw_name()}\""])
+  before = sim.one_of(["", "Ada; ", "Ada. "])
+  after = sim.one_of([".", "; Cy", ". Cy"])
+  start = sim.one_of(["{open}{draw_phrase(manner)} ", "{draw_phrase(manner)} {open}"])
+  expect read_line("{before}{start}{name}{close}{after}") fails :dealer_phrase(found)
+    and found == manner
+}
+
+test "an owner's phrase changes nothing else in any short jumble, even one that's refused" {
   start = each(Fragment.all).text + each(Fragment.all).text
   for third in Fragment.all {
     for fourth in Fragment.all {
       rest = "{start}{third.text}{fourth.text}; Ben"
-      expected: List<Entry>? = read_line("Ada; {rest}") catch _ { none }
+      var expected: List<Entry>? = read_line("Ada; {rest}") catch _ { none }
+      if expected?.get(1)?.role == :dealer { expected = none }
       found: List<Entry>? = read_line("Ada; sold to {rest}") catch _ { none }
       expect found?.get(1)?.manner == if found is none { none } else { some(Manner.sale) }
       expect found?.map(entry => Entry { ..entry, manner: none }) == expected

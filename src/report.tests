@@ -188,12 +188,12 @@ test "any records make a page, and a date that has moved has evidence under it" 
 }
 
 test "a phrase is added to the line above its entry, and takes no warning away" {
-  page = printed("Given to Ada. Sold to [Roux, until 1900]; bequeathed to Ben, 1920.")
+  page = printed("Given to Ada. Sold to Roux, until 1900; bequeathed to Ben, 1920.")
   expect page.lines().filter(line => line.contains(" by ")) == [
     "Nothing is recorded before this, except that it came by gift.",
     ": GAP. Nothing records how it reached Roux, except that it came by sale.",
     "? The line has a semicolon here, but the date is disputed, so there may be a gap. It came by bequest.",
   ]
 
-  expect page.contains("2. Dealer, not owner: Roux\n") and not page.contains("| direct transfer")
+  expect page.contains("2. Owner: Roux\n") and not page.contains("| direct transfer")
 }
