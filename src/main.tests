@@ -1089,3 +1089,68 @@ test "a sale to a dealer is unchecked, but an owner after a dealer may have a ph
 
   expect_audit("'1933 to 1945'", works, printed, exit_code: 1)
 }
+
+test "a phrase that doesn't begin its entry is refused" with scenarios {
+  works = """
+    work: Limes
+    line: Ada Vane, sold to Ben Keel, 1930 to 1960.
+    work: Sloes
+    line: Ada Vane, 1900; then by descent to private collection, 1930 to 1960.
+    work: Haws
+    line: Ada Vane, 1900; possibly Bequeathed to Ben Keel, 1930.
+    work: Dates
+    line: Ada Vane, 1900; sold to Ben Keel and given to Cy Roe, 1930.
+    work: Olives
+    line: Ada Vane, 1900; sold to given to Ben Keel, 1930.
+    """
+
+  printed = """
+    Limes
+      UNREADABLE: "sold to" must begin its entry, or be inside quotes
+
+    Sloes
+      UNREADABLE: "by descent to" must begin its entry, or be inside quotes
+
+    Haws
+      UNREADABLE: "bequeathed to" must begin its entry, or be inside quotes
+
+    Dates
+      UNREADABLE: "given to" must begin its entry, or be inside quotes
+
+    Olives
+      UNREADABLE: a name or a place is missing
+    """
+
+  expect_printed("timeline", works, printed, exit_code: 1)
+}
+
+test "compare refuses a phrase in mid-entry, and offers a line that keeps one in quotes"
+    with scenarios {
+  works = """
+    work: Limes
+    line: Ada Vane, sold to Ben Keel, 1930.
+    work: Lemons
+    line: Capt. Ada Vane, "once sold to Order", 1900; "Goods given to Charity", 1910.
+    """
+
+  printed = """
+    Limes
+      The old reader finds:
+        1. owner "Ada Vane" of "sold to Ben Keel", 1930, from an unknown source
+      The new reader refuses the line: "sold to" must begin its entry, or be inside quotes
+
+    Lemons
+      Entry 1 differs.
+        old: owner "Capt", undated, from an unknown source
+        new: owner "Capt. Ada Vane" of "once sold to Order", 1900, from an unknown source
+      Entry 2 differs.
+        old: owner "Ada Vane" of "once sold to Order", 1900, from an unknown source
+        new: owner "Goods given to Charity", 1910, by direct transfer
+      Entry 3 differs.
+        old: owner "Goods given to Charity", 1910, by direct transfer
+        new: no such entry
+      Both would agree on: "Capt. Ada Vane", "once sold to Order", 1900; "Goods given to Charity", 1910.
+    """
+
+  expect_printed("compare", works, printed, exit_code: 1)
+}
