@@ -26,6 +26,19 @@ pub fn split(text: Str) -> (Manner?, Str) {
 
 pub fn begins(text: Str) -> Bool { split(text).0 is not none }
 
+pub spec fn has_unquoted(text: Str) -> Bool {
+  any at in 0..text.size {
+    text.bytes[..at].count_of('"') % 2 == 0 and starts_word(text, at) and begins(text[at..])
+  }
+}
+
+// Only a word that starts with an ASCII letter counts, since every phrase does.
+fn starts_word(text: Str, at: Size) -> Bool {
+  if not text[at].is_letter() { return false }
+  var before = text[..at]
+  ends_word(before.next_back() else return true)
+}
+
 fn after_phrase(text: Str, phrase: Str) -> Str? {
   var rest = text
   for index, wanted in phrase.words().list() {

@@ -138,8 +138,10 @@ fn read_entry(text: Str, link: Link) -> Entry {
 fn unwrap(text: Str, role: Role) -> (Manner?, Str) {
   claim if succeeds and text.has(';') { result.1.has(';') }
 
-  // **No phrase is left for the name to begin with.**
-  claim if succeeds { not phrases.begins(result.1) }
+  // **No phrase is left in the name or the place,** unless it's inside quotes.
+  claim if succeeds {
+    not phrases.begins(result.1) and not phrases.has_unquoted(result.1)
+  }
 
   // **With no phrase, only the brackets are taken off.**
   claim if succeeds and result.0 is none {

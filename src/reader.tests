@@ -379,3 +379,54 @@ test "an owner's phrase changes nothing else in any short jumble, even one that'
     }
   }
 }
+
+// One word of a drawn name or place. Those that aren't phrases come close to one.
+type Word = phrase(Manner) | near(Near)
+
+table Near | text: Str {
+  name     | "Zoë"
+  doubt    | "possibly"
+  half     | "by descent"
+  prefixed | "resold to"
+  accented | "ésold to"
+  hyphen   | "re-sold to"
+  elided   | "l'given to"
+  longer   | "given to-day"
+  capitals | "Sold To"
+}
+
+type Words = List<Word> where 1 <= it.size <= 3
+data Field { words: Words, is_quoted: Bool }
+type Fields = List<Field> where 1 <= it.size <= 3
+
+fn Field.written(self) -> Text {
+  words = @words.map(word => match word {
+    :phrase(manner) => draw_phrase(manner)
+    :near(near) => "{near.text}"
+  })
+
+  text = words.join(sim.one_of([" ", "  ", "\u{a0}"]))
+  if @is_quoted { "\"{text}\"" } else { text }
+}
+
+test "a line is accepted exactly when each unquoted phrase begins an owner's name" (
+  fields: Fields,
+  holder: Holder,
+) {
+  var is_sound = true
+  for column, field in fields {
+    for at, word in field.words {
+      if field.is_quoted or word is not :phrase(_) { continue }
+      begins_name = column == 0 and at == 0 and field.words.size > 1
+      if not begins_name or holder.role == :dealer { is_sound = false }
+    }
+  }
+
+  var text = fields.map(field => field.written()).join(sim.one_of([",", ", "]))
+  if holder.is_dated { text.add(", 1930 to 1960") }
+  if holder.role == :dealer { text = sim.one_of(["[{text}]", "({text})"]) }
+  before = sim.one_of(["", "Ada; ", "Ada. ", `"Ada";`])
+  line = "{before}{text}{sim.one_of(["", ".", "; Cy", ". Cy"])}"
+  is_accepted = (read_line(line).size > 0) catch _ { false }
+  expect (line, is_accepted) == (line, is_sound)
+}
