@@ -103,7 +103,7 @@
 - The old reader doesn't learn new abbreviations, so the comparison shows where it takes a title for
   an owner. The writer quotes a name or a place that ends in any that either reader knows.
 - The writer also quotes a place that would join the name, or be refused as part of the date, and a
-  name that begins with a phrase.
+  name or a place with a phrase anywhere in it.
 - The writer refuses a date that wouldn't be read back, such as the year 999 or a day with no month.
 - The comparison goes by position. Where the readers differ and both accept the line, it offers the
   line as Python would write the new reader's entries, if both then read that the same. So it

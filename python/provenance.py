@@ -23,8 +23,8 @@ QUOTED_ENDINGS = ABBREVIATIONS | set(
 )
 # The new reader joins these to the name before them, as it does "Jr" and the other suffixes above.
 NUMERALS = ("II", "III", "IV")
-# The new reader takes these off the start of a name, in src/phrases.stet.
-PHRASE = re.compile(r"([Bb]y +descent|[Ss]old|[Gg]iven|[Bb]equeathed) +to( |$)")
+# The new reader never leaves one of these in an unquoted name or place. See src/phrases.stet.
+PHRASE = re.compile(r"(^| )([Bb]y +descent|[Ss]old|[Gg]iven|[Bb]equeathed) +to( |$)")
 
 DATE = re.compile(
     r"(?:(before|after|around|c\.) )?(?:(?:([0-9]{1,2}) )?(%s) )?([12][0-9]{3})" % "|".join(MONTHS)
@@ -68,7 +68,7 @@ def write_line(entries):
 
 
 def _write_entry(entry):
-    fields = [_write_name(entry.name)]
+    fields = [_write_words(entry.name)]
     if entry.place:
         fields.append(_write_place(entry))
     if entry.start and entry.end:
@@ -80,11 +80,6 @@ def _write_entry(entry):
 
     text = ", ".join(fields)
     return f"[{text}]" if entry.is_dealer else text
-
-
-def _write_name(name):
-    written = _write_words(name)
-    return f'"{name}"' if PHRASE.match(written) else written
 
 
 def _write_place(entry):
@@ -103,6 +98,7 @@ def _write_words(words):
         all(char.isalpha() or char in " '&-" for char in words)
         and words == words.strip()
         and words.split()[0] not in DATE_WORDS
+        and not PHRASE.search(words)
         # A gap's full stop may come next, and mustn't look like the end of an abbreviation.
         # The new reader finds one after an ampersand or an apostrophe too.
         and not _ends_in_abbreviation(re.split("[&']", words)[-1], QUOTED_ENDINGS)

@@ -27,11 +27,12 @@ class ProvenanceTest(unittest.TestCase):
         entries = [Entry("May", "March", start=Date(1920)), Entry("III", "III"), Entry("Ada", "May")]
         self.assertEqual(write_line(entries), 'May, "March", 1920. III, "III". Ada, May.')
 
-    def test_a_name_that_begins_with_a_phrase_is_quoted(self):
-        for name in ["Sold to Order", "by descent to Ben", "Given  to", "bequeathed to Dr. Roe"]:
-            self.assertEqual(write_line([Entry(name)]), f'"{name}".')
-        for name in ["Given Tolley", "Sold to-day", "by descent", "Ada sold to Ben"]:
-            self.assertEqual(write_line([Entry(name, "Sold to Order")]), f"{name}, Sold to Order.")
+    def test_a_name_or_a_place_with_a_phrase_is_quoted(self):
+        at_start = ["Sold to Order", "by descent to Ben", "Given  to", "bequeathed to Dr. Roe"]
+        for words in at_start + ["Ada sold to Ben", "Goods Given to"]:
+            self.assertEqual(write_line([Entry(words, words)]), f'"{words}", "{words}".')
+        for words in ["Given Tolley", "Sold to-day", "by descent", "resold to Ben", "re-sold to Ben"]:
+            self.assertEqual(write_line([Entry(words, words)]), f"{words}, {words}.")
 
     def test_a_phrase_stays_in_the_name(self):
         self.assertEqual(split_line("sold to Ben."), [Entry("sold to Ben")])

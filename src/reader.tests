@@ -332,11 +332,14 @@ test "words that are quoted, or don't begin an entry, are no phrase" {
   ]
 }
 
-test "Python writes a name that begins with any phrase so that it stays whole" {
+test "Python writes a name or a place with any phrase in it so that it stays whole" {
   phrase = each(Manner.all).phrase.replace(" ", each(" ", "  ", "\u{a0}"))
   start = each(copy phrase, phrase[..1].upper_ascii() + phrase[1..])
-  name = start + each("", " Ben", "-day", ". Ben", ", Ben")
-  written = [Entry { name, place: name }, Entry { name, role: :dealer }]
+  after = each("", " Ben", "-day", ". Ben", ", Ben")
+  names = ["", "Ada ", "Ada\u{a0}", "Ada,", "re", "re-", "l'", "&"].map(
+    before => "{before}{start}{after}"
+  )
+  written = names.flat_map(name => [Entry { name, place: name }, Entry { name, role: :dealer }])
   line = OldModule.write_line(written)
   expect read_line(line) == written
   expect OldModule.split_line(line) == written
