@@ -7,10 +7,7 @@
 2. Should a gap after a short word that isn't listed be refused? `Cmdr. John Keel` and
    `Ada Vane, Ph.D., Ghent` each gain an owner and a gap, and the timeline gives no warning. Refusing
    them would also refuse `Ada. Ben`. The gallery could add its own words to the list instead.
-3. Should a phrase that doesn't begin its entry be refused? `then sold to Ben` and `Ada sold to Ben`
-   are taken for other wordings, so each is one name, and `Ada, sold to Ben` is Ada of "sold to Ben".
-   So `then by descent to private collection` still passes the audit as a named owner.
-4. Should a last entry with a written end gain leads from outside the period, if it has the
+3. Should a last entry with a written end gain leads from outside the period, if it has the
    `--held-by` name? It doesn't, since `--held-by` never drops that hole. No verdict depends on it.
 
 ## Rules that must always hold
@@ -22,7 +19,7 @@
 6. Dates that contradict each other are reported, and a disputed date never narrows another.
 7. Whenever the old reader and the new one read a line differently, the comparison says so.
 8. Whatever the gallery's writer writes is read back as the same entries by both readers, even a
-   place called "March" or "III", or a name such as "Sold to Order".
+   place called "March" or "III", or a name or a place with a phrase in it.
 9. A listed title at the start of a name, or a full stop just before a comma, never makes an owner
    or a gap.
 10. An anonymous lender never narrows a date or shortens a gap.
@@ -33,6 +30,7 @@
 13. No named owner can have owned the work on a day listed under `certainly:`.
 14. A listed phrase before a name, such as `sold to`, is never printed or matched as part of that name.
 15. A line with no listed phrase outside quotes is read just as it was before there were phrases.
+16. In an accepted line, a listed phrase outside quotes always begins an owner's entry.
 
 ## Other rules
 - A plain date allows any day of its year or month. Years run from 1000 to 2999, and months are
@@ -50,7 +48,7 @@
 - A phrase says how the work came, and not from whom. So it never closes a gap or settles a disputed
   semicolon. The line above the entry keeps its warning, and adds the way.
 - Any spaces may separate a phrase's words. A hyphen or an apostrophe doesn't end a word, so
-  `Sold to-day` is a name.
+  `Sold to-day` and `re-sold to Ben` are names.
 - A phrase that's followed by another, or by a full stop, has no name after it. So
   `sold to given to Ben` and `sold to., 1930` are refused.
 - A title's or an initial's full stop is doubtful if a phrase comes next, as in `Mr. B. Sold to Ben`.

@@ -67,9 +67,12 @@ A gap is still a gap. A phrase with no name after it is refused.
 Each phrase passes ownership, so a dealer's entry with one is refused, as `[sold to Roux]` and
 `sold to [Roux]` are. Remove the phrase or the brackets. The owner after a dealer may have a phrase.
 
-Words inside quotes are never a phrase, so write `"Sold to Order"` for a name like that. Other
-wordings stay part of the name, such as `purchased by`, just `by descent`, `Sold To` and
-`then sold to`. So `purchased by Cy Roe` doesn't match Cy Roe's loans, and
+A phrase anywhere else in a name or a place is refused, since it may hide an owner. So write
+`Ada; sold to Ben` for `Ada, sold to Ben`, and `sold to possibly Ben` for `possibly sold to Ben`.
+
+Words inside quotes are never a phrase, so write `"Sold to Order"` for a name or a place like that.
+Other wordings stay part of the name, such as `purchased by`, just `by descent`, `Sold To` and
+`resold to`. So `purchased by Cy Roe` doesn't match Cy Roe's loans, and
 `purchased by private collection` counts as a named owner.
 
 The old reader doesn't know the phrases, so `compare` shows the names as different. It offers no
@@ -204,9 +207,9 @@ Reading a line:
   above. A line with a doubtful one is refused. Picking out the word before a full stop, and telling
   whether it's an abbreviation or a word of a name, are only tested. The two limits under
   Abbreviations still apply, so an unquoted name can hide a gap or make one.
-- A phrase at the start of an entry is never left there when the name is read. That's checked on
-  every call. An entry with no phrase loses only a dealer's brackets. Recognising a phrase is only
-  tested.
+- Once an entry's first phrase and its brackets are off, no phrase is left outside quotes, and a
+  dealer's entry has none at all. Both are checked on every call. An entry with no phrase loses only
+  a dealer's brackets. Recognising a phrase, and where a word starts, are only tested.
 - An entry is an owner exactly when it has no bracket. A timeline keeps each entry's role, and each
   of its gaps, whatever the dates are.
 - A date allows just the days that its qualifier, year, month and day mean. Reading those from its

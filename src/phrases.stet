@@ -26,6 +26,22 @@ pub fn split(text: Str) -> (Manner?, Str) {
 
 pub fn begins(text: Str) -> Bool { split(text).0 is not none }
 
+// Finds the first phrase that's outside quotes, wherever it stands.
+pub fn find_unquoted(text: Str) -> Manner? {
+  claim (result is not none) == has_unquoted(text)
+
+  var is_quoted = false
+  for at, byte in text.bytes {
+    invariant is_quoted == (text.bytes[..at].count_of('"') % 2 == 1)
+
+    if byte == '"' { is_quoted = not is_quoted }
+    if is_quoted or not starts_word(text, at) { continue }
+    if split(text[at..]).0 is some(manner) { return manner }
+  }
+
+  none
+}
+
 pub spec fn has_unquoted(text: Str) -> Bool {
   any at in 0..text.size {
     text.bytes[..at].count_of('"') % 2 == 0 and starts_word(text, at) and begins(text[at..])

@@ -12,6 +12,7 @@ pub type Refusal =
   | doubtful_place(Text)
   | blank_field
   | dealer_phrase(Manner)
+  | misplaced_phrase(Manner)
   | stray_bracket(Text)
   | bad_dates(Text)
   | bad_words(Text)
@@ -24,6 +25,7 @@ pub fn Refusal.explain(self) -> Text {
     :blank_field => "a name or a place is missing"
     :dealer_phrase(manner) =>
       "\"{manner.phrase}\" passes ownership, but brackets mark a dealer, so remove one or the other"
+    :misplaced_phrase(manner) => "\"{manner.phrase}\" must begin its entry, or be inside quotes"
     :stray_bracket(text) => "brackets have to enclose one whole entry: {text}"
     :bad_dates(text) => "these aren't dates, and such a place would need quotes: {text}"
     :bad_words(text) =>
@@ -156,6 +158,7 @@ fn unwrap(text: Str, role: Role) -> (Manner?, Str) {
   inside = if role == :dealer { inside_brackets(rest) } else { rest }
   (manner, body) = if outer is none { phrases.split(inside) } else { (outer, inside) }
   if phrases.begins(body) { fail Refusal.blank_field }  // The first phrase has no name after it.
+  if phrases.find_unquoted(body) is some(found) { fail Refusal.misplaced_phrase(found) }
   (manner, body)
 }
 

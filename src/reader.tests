@@ -324,12 +324,27 @@ test "a phrase needs a name after it" {
   expect read_line("Ada; {entry}{each("; Ben", ". Ben", ".")}") fails :blank_field
 }
 
-test "words that are quoted, or don't begin an entry, are no phrase" {
-  expect read_line(`"Sold to Order", sold to Ben; given to "given to"; Ada sold to Ben`) == [
+test "words that are quoted are no phrase" {
+  expect read_line(`"Sold to Order", "sold to Ben"; given to "given to"; "Ada sold to Ben"`) == [
     Entry { name: "Sold to Order", place: "sold to Ben" },
     Entry { name: "given to", link: :direct, manner: :gift },
     Entry { name: "Ada sold to Ben", link: :direct },
   ]
+}
+
+test "a phrase that doesn't begin its entry is the reason given" {
+  entry = each(
+    "Ada sold to Ben",
+    "Ada,Sold\u{a0} to Ben",
+    "Ada, Jr., Ghent, sold to, 1930",
+    "Ada, sold to Ben in 1930",
+    `"Given to Order", sold to Ben`,
+    `possibly sold to "John D. Keel"`,
+    "given to Dr. Roe and sold to Ben",
+    "[Roux, sold to]",
+  )
+
+  expect read_line("{entry}{each("; Cy", ". Cy", ".")}") fails :misplaced_phrase(:sale)
 }
 
 test "Python writes a name or a place with any phrase in it so that it stays whole" {
