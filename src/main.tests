@@ -1154,3 +1154,91 @@ test "compare refuses a phrase in mid-entry, and offers a line that keeps one in
 
   expect_printed("compare", works, printed, exit_code: 1)
 }
+
+test "an outside loan that the line leaves no room for keeps the last hole" with scenarios {
+  works = """
+    work: Grapes
+    line: Ada, 1900; Museum.
+    exhibition: 1932 | Salon | Otto
+    work: Melons
+    line: Ada, 1900; [Roux, 1905]; Museum, after 1920.
+    exhibition: 1950 | Salon | Otto
+    work: Capers
+    line: Museum, 1920.
+    exhibition: 1920 to 1932 | Salon | Otto
+    """
+
+  printed = """
+    Grapes: UNCERTAIN
+      May have had it then:
+        1. Owner: Ada
+        2. Owner: Museum
+      No named owner between Museum (entry 2) and today:
+        possibly: 1933 to 1945
+        lead: Otto lent it to Salon, 1932 (exhibition 1)
+
+    Melons: UNCERTAIN
+      May have had it then:
+        1. Owner: Ada
+        2. Dealer, not owner: Roux
+        3. Owner: Museum
+      No named owner between Museum (entry 3) and today:
+        possibly: 1933 to 1945
+        lead: Otto lent it to Salon, 1950 (exhibition 1)
+
+    Capers: UNCERTAIN
+      May have had it then:
+        1. Owner: Museum
+      No named owner between Museum (entry 1) and today:
+        possibly: 1933 to 1945
+        lead: Otto lent it to Salon, 1920 to 1932 (exhibition 1)
+
+    0 documented, 3 uncertain, 0 undocumented, 0 unchecked, 0 not yet made.
+    """
+
+  expect_audit("'1933 to 1945' --held-by Museum", works, printed, exit_code: 1)
+}
+
+test "an outside loan is measured from the owners who passed the work on unbroken" with scenarios {
+  works = """
+    work: Almonds
+    line: Ada, 1900; Museum.
+    exhibition: 1900 | Salon | Otto
+    exhibition: 1932 | Salon | Private collection
+    work: Damsons
+    line: Ada, 1900; Private collection, 1905; Museum, around 1925.
+    exhibition: 1928 | Salon | Otto
+    work: Kiwis
+    line: Ada, 1900. Museum, around 1925.
+    exhibition: 1928 | Salon | Otto
+    work: Cherries
+    line: Ada, 1900; Museum, around 1925.
+    exhibition: 1928 | Salon | Otto
+    """
+
+  printed = """
+    Almonds: DOCUMENTED
+      May have had it then:
+        1. Owner: Ada
+        2. Owner: Museum
+
+    Damsons: DOCUMENTED
+      May have had it then:
+        3. Owner: Museum
+
+    Kiwis: DOCUMENTED
+      May have had it then:
+        2. Owner: Museum
+
+    Cherries: UNCERTAIN
+      May have had it then:
+        2. Owner: Museum
+      No named owner between Museum (entry 2) and today:
+        possibly: 1933 to 1945
+        lead: Otto lent it to Salon, 1928 (exhibition 1)
+
+    3 documented, 1 uncertain, 0 undocumented, 0 unchecked, 0 not yet made.
+    """
+
+  expect_audit("'1933 to 1945' --held-by Museum", works, printed, exit_code: 1)
+}
