@@ -7,7 +7,7 @@ import ./names
 import ./narrowing
 import ./ranges { Day, Range }
 import ./sightings
-import ./timeline { Stay, Timeline, fits_stays }
+import ./timeline { Showing, Stay, Timeline, fits_stays }
 
 // What the gallery wants to know of each work.
 pub data Question { period: Range, held_by: Text? = none }
@@ -58,16 +58,32 @@ pub fn of(timeline: Timeline, made: Date?, question: Question) -> Audit {
     }
   }
 
-  // **--held-by isn't relied on if an outsider lent the work after the last entry got it.** Such a
+  // **--held-by isn't relied on if the line would then leave no room for an outsider.** Such a
   // work is only documented if its records alone give it a named owner on each of those days.
   claim every days: [Int], day: Day {
     if result.verdict() == :documented
         and fits_stays(days, timeline.stays)
         and question.period.allows(day)
         and narrowing.first_day(dates.range_of(made).earliest) <= day
-        and timeline.stays.last()?.start.range.latest is some(acquired_by)
-        and any showing in timeline.showings { holes.is_outside_loan_after(showing, acquired_by) } {
+        and any showing in timeline.showings { is_crowded_out(showing, timeline.stays) } {
       holes.has_named_owner(day, days, timeline.stays)
+    }
+  }
+
+  // **Such a loan keeps every hole that has a possible day in the period,** and is a lead for the
+  // one after the current owner.
+  claim every at, showing in timeline.showings {
+    if result is :checked(_, found)
+        and is_crowded_out(showing, timeline.stays)
+        and ends_with_current_owner(timeline.stays, question.held_by)
+        and question.period.overlap(Range { earliest: dates.range_of(made).earliest })
+          is some(period) {
+      every hole in holes.holes_of(timeline.stays, period) {
+        any kept in found {
+          Hole { ..kept, leads: hole.leads } == hole
+            and (if hole.next is none { kept.leads.has(at) })
+        }
+      }
     }
   }
 
@@ -127,6 +143,26 @@ spec fn is_still_held(day: Int, days: [Int], stays: [Stay], held_by: Text?) -> B
       and names.name_key(name) == names.name_key(last.name) {
     day <= history.ended(stays.size - 1, days)
   }
+}
+
+// An outsider's loan that must have ended after a day since which named owners have had the work,
+// if the last entry still does.
+spec fn is_crowded_out(showing: Showing, stays: [Stay]) -> Bool {
+  any index, stay in stays {
+    is_unbroken_from(index, stays)
+      and stay.start.range.latest is some(day)
+      and holes.is_outside_loan_past(showing, day)
+  }
+}
+
+// This entry is a named owner, and no gap or unnamed owner comes after it.
+spec fn is_unbroken_from(owner: Int, stays: [Stay]) -> Bool {
+  0 <= owner < stays.size
+    and stays[owner].entry.is_named_owner()
+    and every at in owner + 1..stays.size {
+      stays[at].entry.link == :direct
+        and (stays[at].entry.role == :dealer or stays[at].entry.is_named_owner())
+    }
 }
 
 fn has_contradiction(timeline: Timeline) -> Bool {

@@ -2,7 +2,8 @@
 // narrowed dates from model.tests. Of the audit's code it uses only the wording of a range of days.
 import random
 import ./audit { Question }
-import ./dates { Date, Qualifier }
+import ./catalogue { Exhibition }
+import ./dates { Date, Qualifier, Span }
 import ./drawn { draw_work }
 import ./model as plain { Days, Model, far, is_unnamed_owner, lenders_of }
 import ./ranges { Range }
@@ -103,8 +104,7 @@ fn Case.expected_hole(self, previous: Int, next: Int, period: Days) -> List<Text
   is_current = previous == entries.size - 1
     and entries[previous].name == @held_by
     and entries[previous].span.end is none
-  leads =
-    @expected_leads(possible, if is_current { @model.events[2 * previous].known.last } else { far })
+  leads = @expected_leads(possible, if is_current { @unbroken_starts() } else { [] })
   if is_current and leads.is_empty() { return [] }
 
   var lines: List<Text> = ["No named owner between {from} and {to}:"]
@@ -116,15 +116,30 @@ fn Case.expected_hole(self, previous: Int, next: Int, period: Days) -> List<Text
   lines + leads
 }
 
-// A loan that's wholly after the day `since` is a lead too.
-fn Case.expected_leads(self, possible: Days, since: Int) -> List<Text> {
+// The last day of the narrowed start of each named owner that no gap or unnamed owner comes after.
+fn Case.unbroken_starts(self) -> List<Int> {
+  entries = @model.work.entries
+  var starts = List<Int>()
+  for index, entry in entries {
+    if entry.role == :dealer or is_unnamed_owner(entry) { continue }
+    if entries[index + 1..].any(later => later.link == :gap or is_unnamed_owner(later)) { continue }
+    starts.push(@model.events[2 * index].known.last)
+  }
+
+  starts
+}
+
+// A loan that must have ended after any of the `starts` is a lead too.
+fn Case.expected_leads(self, possible: Days, starts: [Int]) -> List<Text> {
   var lines = List<Text>()
   for index, shown in @model.work.exhibitions {
     lender = shown.lender else continue
     if lender == "Unknown" or not lenders_of(@model.work, index).is_empty() { continue }
     written = [shown.span.start, shown.span.end].filter(date => date is not none)
     (first, last) = (Days.of(written[0]).first, Days.of(written[written.size - 1]).last)
-    if cut(first, last, possible) is none and first <= since { continue }
+    closing = @model.events[2 * (@model.work.entries.size + index) + 1].known
+    is_later = starts.any(start => start < closing.first)
+    if cut(first, last, possible) is none and not is_later { continue }
     when = shown.span.describe()
     lines.push("  lead: {lender} lent it to {shown.title}, {when} (exhibition {index + 1})")
   }
@@ -135,6 +150,38 @@ fn Case.expected_leads(self, possible: Days, since: Int) -> List<Text> {
 test "every line of the audit says what the model does" {
   case = draw_case(each(0..drawn.count))
   expect case.printed() == case.expected()
+}
+
+// Few of those have both a current owner and an outsider's loan, so each of these does. The period
+// is later than the loan, and most starts are left out, so that the loan is seldom a contradiction.
+fn draw_held_case(seed: Size) -> Case {
+  var rng = random.new(u64(drawn.count + seed)), work = draw_work(seed)
+  for edit entry in work.entries {
+    entry.span.end = none
+    if rng.below(2) == 0 { entry.span.start = none }
+  }
+
+  year = 1895 + rng.below(30)
+  var span = Span {
+    start: drawn.draw_date(edit rng, year),
+    end: drawn.draw_date(edit rng, year + 2),
+  }
+
+  if span == Span {} { span.start = Date { year } }
+  work.exhibitions = [Exhibition { title: "Salon", span, lender: "Zed" }]
+  held_by = work.entries.last()?.name
+  Case { model: Model.of(work), made: none, period: Days.of(Date { year: 2100 }), held_by }
+}
+
+test "an outsider's loan keeps the hole after the current owner just when the model says so" {
+  case = draw_held_case(each(0..drawn.count))
+  expect case.printed() == case.expected()
+}
+
+test "many of those loans are leads, and many leave the work documented" {
+  pages = List.filled_by(drawn.count, seed => draw_held_case(seed).printed())
+  expect pages.count(page => page[0] == "DOCUMENTED") >= 100
+  expect pages.count(page => page.any(line => line.starts_with("  lead: "))) >= 100
 }
 
 test "the drawn audits have every kind of line" {

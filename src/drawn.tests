@@ -58,7 +58,7 @@ pub fn draw_work(seed: Size) -> Work {
 }
 
 // A date that's true of this year, or now and then one that's far off. Half of them aren't written.
-fn draw_date(edit rng: random.Rng, near: Int) -> Date? {
+pub fn draw_date(edit rng: random.Rng, near: Int) -> Date? {
   if rng.below(2) == 0 { return none }
   qualifier = Qualifier.all[rng.below(4)]
   offset = match qualifier {

@@ -202,3 +202,12 @@ pub spec fn is_outside_loan_after(showing: Showing, day: Int) -> Bool {
     and dates.range_of(span.start else span.end).earliest is some(first)
     and day < first
 }
+
+// The lender is identified but isn't in the line, and one of the written dates is wholly after the
+// day, so the loan must have ended after it.
+pub spec fn is_outside_loan_past(showing: Showing, day: Int) -> Bool {
+  span = showing.exhibition.span
+  showing.lender is :not_in_line and any date in [span.start, span.end] {
+    dates.range_of(date).earliest is some(first) and day < first
+  }
+}
