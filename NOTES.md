@@ -31,6 +31,9 @@
 14. A listed phrase before a name, such as `sold to`, is never printed or matched as part of that name.
 15. A line with no listed phrase outside quotes is read just as it was before there were phrases.
 16. In an accepted line, a listed phrase outside quotes always begins an owner's entry.
+17. `--held-by` never drops a hole with a possible day in the period if it has a lead. That includes
+    an outsider's loan that must have ended after the narrowed start of the current owner, or of a
+    named owner from whom the work reached them with no gap or unnamed owner between.
 
 ## Other rules
 - A plain date allows any day of its year or month. Years run from 1000 to 2999, and months are
@@ -83,8 +86,9 @@
   neither.
 - As a lead, an exhibition runs from the first day of its first written date to the last day of its
   last. So `1950` and `until 1950` are both just that year, and `before 1950` is any earlier day.
-- The hole after the current owner also has a lead in each outside lender's exhibition whose first day
-  is later than the last day of that owner's narrowed start. A start with no last day gains none.
+- A loan must have ended after a day if either of its written dates is wholly after that day. So
+  `1921 to before 1930` ended after 1920, and `1910 to around 1925` may not have. No loan must have
+  ended after a start that has no last day.
 - `--held-by` matches the last entry even if earlier entries have that name too. An anonymous NAME
   matches nothing.
 - A period is backward only if it has no day, so `May 1940 to 1940` is May to December. It's checked

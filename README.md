@@ -173,9 +173,11 @@ That lists each entry that may have had the work in the period, then the holes, 
   dates overlap what's left of the hole's possible days.
 - `--held-by` names the current owner, who is matched as a lender is. If the last entry is a named
   owner with that name and no written end, the hole after it is dropped, unless it has a lead.
-  That hole also gains leads from outside the period: any exhibition whose lender is identified but
-  isn't in the line, and whose written dates lie wholly after that entry's narrowed start. It's
-  still dropped if it has no possible day in the period.
+- That hole also gains leads from outside the period. Take the current owner, and each named owner
+  from whom the work reached them with no gap or unnamed owner between. A loan by an identified
+  lender who isn't in the line is a lead if, by its written dates, it must have ended after the last
+  day of any of those owners' narrowed starts. The hole is still dropped if it has no possible day
+  in the period.
 - A work's `made:` date may have any qualifier. Days before the first that it allows are cut from
   that work's period. `timeline` and `compare` only check that the row can be read.
 
@@ -246,8 +248,10 @@ what's said here of histories then promises nothing):
 Auditing, from the timeline to the verdict:
 - If a work is DOCUMENTED, then in every history a named owner had it on each day of its period.
   With `--held-by`, that takes it on trust that a matching last entry has never parted with it.
-- `--held-by` isn't trusted if an identified lender who isn't in the line lent the work wholly after
-  the last entry's narrowed start. No loan is wholly after a start such as "1921 or later".
+- `--held-by` isn't trusted if a loan by an identified lender who isn't in the line must have ended
+  after the narrowed start of the current owner, or of a named owner from whom the work reached them
+  with no gap or unnamed owner between. It then drops no hole, and that loan is a lead for the one
+  after the current owner. No loan must have ended after a start such as "1921 or later".
 - In no history does a named owner have the work on a day that's called certain.
 - Every entry that has the work on a day of its period, in any history, is among those who may have
   had it, unless the work is UNCHECKED.

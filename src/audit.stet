@@ -123,8 +123,8 @@ pub fn of(timeline: Timeline, made: Date?, question: Question) -> Audit {
 
   stays = timeline.stays
   is_held = ends_with_current_owner(stays, question.held_by)
-  acquired_by = if is_held { stays[stays.size - 1].start.range.latest } else { none }
-  var found = holes.with_leads(holes.holes_of(stays, period), timeline.showings, acquired_by)
+  since = if is_held { owned_since(stays) } else { none }
+  var found = holes.with_leads(holes.holes_of(stays, period), timeline.showings, since)
   if is_held {
     found.retain(hole => hole.next is not none or not hole.leads.is_empty())
   }
@@ -183,6 +183,28 @@ fn ends_with_current_owner(stays: [Stay], held_by: Text?) -> Bool {
     and last.span.end is none
     and not names.is_anonymous(name)
     and names.name_key(name) == names.name_key(last.name)
+}
+
+// Goes back through the named owners at the end of the line, as far as a gap or an unnamed owner.
+// Returns the earliest day by which one of them must have got the work, if there's such a day.
+fn owned_since(stays: [Stay]) -> Day? {
+  claim every index, stay in stays {
+    if is_unbroken_from(index, stays) and stay.start.range.latest is some(day) {
+      result is some(since) and since <= day
+    }
+  }
+
+  var since: Day? = none
+  for stay in reverse stays {
+    if stay.entry.role == :owner {
+      if not stay.entry.is_named_owner() { break }
+      if stay.start.range.latest is some(day) { since = min(day, since else day) }
+    }
+
+    if stay.entry.link == :gap { break }
+  }
+
+  since
 }
 
 fn holders_in(stays: [Stay], period: Range) -> List<Size> {

@@ -64,7 +64,25 @@ test "a loan after the current owner's start is a lead, even outside the period"
 
 test "a later loan is measured from the narrowed start, which needs a last day" {
   expect leads_of("Ada, 1900 to 1922; Ben, around 1925.", ["1923"]) == [[0]]
-  expect leads_of("Ada, 1900; Ben, after 1920.", ["1950"]) == []
+  expect leads_of("Ada, 1900; Ben, after 1920.", ["1950"]) == [[0]]
+  expect leads_of("Ada, after 1900; Ben, after 1920.", ["1950"]) == [[]]
+}
+
+test "a loan is a lead if either of its dates shows that it ended after the start" {
+  late = each("1910 to 1 January 1921", "before 1910 to after 1920", "1921 to before 1930")
+  expect leads_of("Ben, 1920.", [late]) == [[0]]
+
+  early = each("1910 to 31 December 1920", "1910 to around 1925", "1920 to before 1930")
+  expect leads_of("Ben, 1920.", [early]) == []
+}
+
+test "an earlier owner's start counts if no gap or unnamed owner comes between" {
+  joined = each("; ", "; Dee; ", "; [Roux]; ", "; [Unknown]; ")
+  expect leads_of("Ada, 1900{joined}Ben, around 1925.", ["1928"]) == [[0]]
+
+  broken = each(". ", ". [Roux]; ", "; [Roux]. ", "; Unknown; ", "; Probably Dee; ")
+  expect leads_of("Ada, 1900{broken}Ben, around 1925.", ["1928"]) == []
+  expect leads_of("[Roux, 1900]; Ben, around 1925.", ["1928"]) == []
 }
 
 test "a later loan is a lead for no other hole, and only with a current owner" {

@@ -149,18 +149,19 @@ fn hole_between(previous: Size?, next: Size?, stays: [Stay], period: Range) -> H
 }
 
 // An exhibition whose lender is identified but isn't in the line, and the days of its written
-// dates.
-data OutsideLoan { exhibition: Size, days: Range }
+// dates. It's late if it's a lead for the hole that runs to today, whatever the period is.
+data OutsideLoan { exhibition: Size, days: Range, is_late: Bool }
 
-// None of the exhibitions may be disputed. `acquired_by` is the last day on which the current owner
-// may have got the work, if that's known. Any later loan is a lead for the hole that runs to today.
-pub fn with_leads(holes: [Hole], showings: [Showing], acquired_by: Day? = none) -> List<Hole> {
+// None of the exhibitions may be disputed. If the current owner still has the work, named owners
+// have had it ever since the day `since`. A loan that must have ended after that day is a lead for
+// the hole that runs to today.
+pub fn with_leads(holes: [Hole], showings: [Showing], since: Day? = none) -> List<Hole> {
   claim result.size == holes.size
   claim every index, hole in result { Hole { ..hole, leads: holes[index].leads } == holes[index] }
 
-  // **A later loan is never missed.**
+  // **A late loan is never missed.**
   claim every at, showing in showings {
-    if acquired_by is some(day) and is_outside_loan_after(showing, day) {
+    if since is some(day) and is_outside_loan_past(showing, day) {
       every hole in result {
         if hole.next is none { hole.leads.has(at) }
       }
@@ -170,10 +171,8 @@ pub fn with_leads(holes: [Hole], showings: [Showing], acquired_by: Day? = none) 
   var loans = List<OutsideLoan>()
   for index, showing in showings {
     invariant every done in 0..index {
-      if acquired_by is some(day) and is_outside_loan_after(showings[done], day) {
-        any loan in loans {
-          loan.exhibition == done and ranges.is_crossed(loan.days.earliest, acquired_by)
-        }
+      if since is some(day) and is_outside_loan_past(showings[done], day) {
+        any loan in loans { loan.exhibition == done and loan.is_late }
       }
     }
 
@@ -181,26 +180,18 @@ pub fn with_leads(holes: [Hole], showings: [Showing], acquired_by: Day? = none) 
     span = showing.exhibition.span
     earliest = dates.range_of(span.start else span.end).earliest
     latest = dates.range_of(span.end else span.start).latest
-    loans.push(OutsideLoan { exhibition: index, days: Range { earliest, latest } })
+    is_late = ranges.is_crossed(earliest, since)
+      or ranges.is_crossed(dates.range_of(span.end).earliest, since)
+    loans.push(OutsideLoan { exhibition: index, days: Range { earliest, latest }, is_late })
   }
 
   holes.map(hole => {
     leads = loans.filter(loan => {
-      loan.days.overlap(hole.possible) is not none
-        or (hole.next is none and ranges.is_crossed(loan.days.earliest, acquired_by))
+      loan.days.overlap(hole.possible) is not none or (hole.next is none and loan.is_late)
     })
 
     Hole { ..hole, leads: leads.map(loan => loan.exhibition) }
   })
-}
-
-// The lender is identified but isn't in the line, and the first date that's written is after the
-// day.
-pub spec fn is_outside_loan_after(showing: Showing, day: Int) -> Bool {
-  span = showing.exhibition.span
-  showing.lender is :not_in_line
-    and dates.range_of(span.start else span.end).earliest is some(first)
-    and day < first
 }
 
 // The lender is identified but isn't in the line, and one of the written dates is wholly after the
