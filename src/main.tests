@@ -1242,3 +1242,29 @@ test "an outside loan is measured from the owners who passed the work on unbroke
 
   expect_audit("'1933 to 1945' --held-by Museum", works, printed, exit_code: 1)
 }
+
+test "an owner's loans are his own, whichever apostrophe his name has" with scenarios {
+  works = """
+    work: Peaches
+    line: O\u{2bc}Neil, 1900 to 1950.
+    exhibition: 1920 | Salon | O'Neil
+    exhibition: 1921 | Salon | O\u{2019}Neil
+    exhibition: 1922 | Salon | ONeil
+    exhibition: 1923 | Salon | O\u{2bb}Neil
+    exhibition: 1924 | Salon | O\u{2b9}Neil
+    exhibition: 1925 | Salon | O\u{b4}Neil
+    exhibition: 1926 | Salon | O\u{60}Neil
+    exhibition: 1927 | Salon | O\u{2032}Neil
+    exhibition: 1928 | Salon | O\u{ff07}Neil
+    """
+
+  printed = """
+    Peaches: DOCUMENTED
+      May have had it then:
+        1. Owner: O\u{2bc}Neil
+
+    1 documented, 0 uncertain, 0 undocumented, 0 unchecked, 0 not yet made.
+    """
+
+  expect_audit("'1933 to 1945'", works, printed)
+}
