@@ -14,7 +14,8 @@ table Letter    | forms: Str {
   and_sign      | "&"
 }
 
-const marks = " \t\u{a0}\u{3000}\u{200b}\u{ad}\u{200e}.,\"'“”„‘’«»「」[]()"
+const apostrophes = "'‘’\u{2bc}\u{2bb}\u{2b9}\u{b4}\u{60}\u{2032}\u{ff07}"
+const marks = " \t\u{a0}\u{3000}\u{200b}\u{ad}\u{200e}.,\"“”„«»「」[](){apostrophes}"
 
 type Name = List<Letter> where 1 <= it.size <= 3
 
@@ -55,12 +56,15 @@ test "a lender has just the entries with the same letters, however each is typed
   }
 }
 
-test "every letter, accent and digit counts in a lender's name" {
+test "every letter, accent and digit counts in a lender's name, unless it's an apostrophe" {
   line = [Entry { name: "Studio" }]
   for code in 0..=0x1ffff {
     char = Char.of(u32(code)) else continue
     if unicode.category(char).label[0] is not ('L' | 'M' | 'N') { continue }
-    if unicode.is_default_ignorable(char) { continue }
+    if unicode.is_default_ignorable(char) or apostrophes.contains(unicode.nfd("{char}")) {
+      continue
+    }
+
     loan = Exhibition { title: "Salon", span: Span {}, lender: "Studio {char}" }
     expect (char, find_lenders(line, [loan])) == (char, [:not_in_line])
   }

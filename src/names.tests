@@ -8,6 +8,28 @@ test "no other wording is doubted" {
   expect not is_doubted(each("Probablyn Roe", "Probably-Roe", "Improbably Cy", "", ","))
 }
 
+test "an apostrophe changes nothing, wherever it stands in a name" {
+  mark = each("'", "’", "\u{2bc}", "\u{2bb}", "\u{2b9}", "\u{b4}", "\u{60}", "\u{2032}", "\u{ff07}")
+  name = each("ONeil", "Zoe\u{308}", "Private collection, Lyon", " Possibly Cy")
+  for at in 0..=name.size {
+    if not name.is_boundary(at) { continue }
+    typed = "{name[..at]}{mark}{name[at..]}"
+    expect name_key(typed) == name_key(name)
+    expect (is_anonymous(typed), is_doubted(typed)) == (is_anonymous(name), is_doubted(name))
+  }
+}
+
+// Some characters are just another form of an apostrophe, or have one in their capital.
+test "no character's forms in Unicode are told apart" {
+  for code in 0..=0x1ffff {
+    char = Char.of(u32(code)) else continue
+    name = "a{char}"
+    for form in [unicode.nfc(name), unicode.nfd(name), unicode.fold_full(name)] {
+      expect (char, name_key(form)) == (char, name_key(name))
+    }
+  }
+}
+
 const readme: [u8] = embed "../README.md"
 
 test "README.md lists every anonymous lender" {
