@@ -116,8 +116,10 @@ is John Keel of "Junior", and `Ben, Circa, 1920` is Ben of "Circa", in just 1920
 takes all of these fields for places, and `compare` shows the difference.
 
 ### Lenders
-A lender is matched to the entries by name, ignoring case, spacing, commas, full stops, quotes and
-brackets. So `John Keel Jr.` is `John Keel, Jr.`, and `John Keel` is someone else.
+A lender is matched to the entries by name, ignoring case, spacing, commas, full stops, quotes,
+apostrophes and brackets. So `John Keel Jr.` is `John Keel, Jr.`, and `John Keel` is someone else.
+U+02BC, U+02BB, U+02B9, U+00B4, U+0060, U+2032 and U+FF07 count as apostrophes too. In a line, a
+name with one of the last four needs quotes.
 
 A lender is anonymous if its text before any comma is `Private collection`, `Private collector`,
 `Anonymous`, `Anonymous lender` or `Unknown`, compared in the same way. It matches no entry, and its

@@ -20,12 +20,20 @@ pub fn is_doubted(name: Str) -> Bool {
 
 // Two spellings of one name have the same key, as "U.S. Trust" and "us trust" do.
 pub fn name_key(name: Str) -> Text {
-  unicode.name_key(unicode.split_where(name, is_ignored).join(""))
+  // Folding comes first, since it can give an apostrophe. What's left may need its accents
+  // rejoined.
+  unicode.nfc(unicode.split_where(unicode.name_key(name), is_ignored).join(""))
 }
 
 fn is_ignored(char: Char) -> Bool {
   char.is_space()
     or unicode.is_default_ignorable(char)  // This can't be seen, like a soft hyphen.
-    or char is '.' | ',' | '"' | '\''
+    or char is '.' | ',' | '"'
+    or is_apostrophe(char)
     or unicode.category(char).label is "Ps" | "Pe" | "Pi" | "Pf"  // Brackets and curly quotes.
+}
+
+// Each of these is typed for an apostrophe, though Unicode calls some letters, accents or primes.
+fn is_apostrophe(char: Char) -> Bool {
+  char is '\'' | '`' | '\u{b4}' | '\u{2b9}' | '\u{2bb}' | '\u{2bc}' | '\u{2032}' | '\u{ff07}'
 }
