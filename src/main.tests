@@ -1268,3 +1268,29 @@ test "an owner's loans are his own, whichever apostrophe his name has" with scen
 
   expect_audit("'1933 to 1945'", works, printed)
 }
+
+test "case is ignored in Turkish names, and accents still count" with scenarios {
+  works = """
+    work: Apricots
+    line: Ali, 1900; Yılmaz, 1930.
+    exhibition: 1920 | Salon | ALİ
+    exhibition: 1940 | Salon | YILMAZ
+    exhibition: 1950 | Salon | Yilmaz
+    work: Apples
+    line: Ali, 1900 to 1950.
+    exhibition: 1920 | Salon | Alí
+    """
+
+  printed = """
+    Apricots: DOCUMENTED
+      May have had it then:
+        2. Owner: Yılmaz
+
+    Apples: UNCHECKED
+      Its records contradict each other.
+
+    1 documented, 0 uncertain, 0 undocumented, 1 unchecked, 0 not yet made.
+    """
+
+  expect_audit("'1933 to 1945' --held-by YILMAZ", works, printed, exit_code: 1)
+}
