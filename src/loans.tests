@@ -7,6 +7,10 @@ table Letter    | forms: Str {
   a             | "a A"
   e             | "e E"
   e_with_accent | "é É e\u{301} E\u{301}"
+  i             | "i I ı İ I\u{307}"
+  i_with_accent | "î Î ı\u{302} İ\u{302}"
+  z             | "z Z"
+  z_with_dot    | "ż Ż z\u{307}"
   pine          | "松"
   four          | "4"
   five          | "5"

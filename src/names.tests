@@ -30,6 +30,29 @@ test "no character's forms in Unicode are told apart" {
   }
 }
 
+test "every letter matches its capital and its small form" {
+  for code in 0..=0x1ffff {
+    char = Char.of(u32(code)) else continue
+    name = "{char}"
+    for form in [unicode.upper(name), unicode.lower(name), unicode.lower_simple(name)] {
+      expect (char, name_key(form)) == (char, name_key(name))
+    }
+  }
+}
+
+test "the four forms of i are one letter, under any accent and in any word" {
+  letter = each("I", "İ", "ı", "I\u{307}", "i\u{307}")
+  for code in 0x300..=0x36f {
+    accent = Char.of(u32(code)) else continue
+    expect name_key("Al{letter}{accent}") == name_key("Ali{accent}")
+    if accent != '\u{307}' and not unicode.is_default_ignorable(accent) {
+      expect name_key("Al{letter}{accent}") != name_key("Ali")
+    }
+  }
+
+  expect is_anonymous("PR{letter}VATE COLLECT{letter}ON") and is_doubted("POSS{letter}BLY Cy")
+}
+
 const readme: [u8] = embed "../README.md"
 
 test "README.md lists every anonymous lender" {
