@@ -69,6 +69,8 @@
   case, spacing, commas, full stops, quotes, apostrophes, brackets and invisible characters. So
   `US Trust` is `U.S. Trust`, and `Al Keel` is `A. L. Keel`. Accents, digits and hyphens count, and
   so does a suffix, so `Roux & Co.` isn't `Roux & Co., Ltd.`.
+- A dot above an i never counts, even if it's typed as a character of its own or beside another
+  accent. So `ı` with a circumflex is `î`. On any other letter, as in `ż`, it's an accent.
 - An entry with an anonymous name matches no lender, even if it's a dealer's. So the lender
   `Private collection (Paris)` isn't in a line that has `"Private collection, Paris"`.
 - A name's first word ends at a space or a comma, and is compared as lenders are. So the owner

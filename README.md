@@ -119,7 +119,8 @@ takes all of these fields for places, and `compare` shows the difference.
 A lender is matched to the entries by name, ignoring case, spacing, commas, full stops, quotes,
 apostrophes and brackets. So `John Keel Jr.` is `John Keel, Jr.`, and `John Keel` is someone else.
 U+02BC, U+02BB, U+02B9, U+00B4, U+0060, U+2032 and U+FF07 count as apostrophes too. In a line, a
-name with one of the last four needs quotes.
+name with one of the last four needs quotes. `I`, `İ`, `ı` and `i` are one letter, so `YILMAZ` is
+`Yılmaz`. Other accents count, and names are printed as written.
 
 A lender is anonymous if its text before any comma is `Private collection`, `Private collector`,
 `Anonymous`, `Anonymous lender` or `Unknown`, compared in the same way. It matches no entry, and its

@@ -19,11 +19,20 @@ pub fn is_doubted(name: Str) -> Bool {
 }
 
 // Two spellings of one name have the same key, as "U.S. Trust" and "us trust" do.
+// Turkish pairs I with ı and İ with i, so those four are one letter, and a dot on it is no accent.
 pub fn name_key(name: Str) -> Text {
-  // Folding comes first, since it can give an apostrophe. What's left may need its accents
-  // rejoined.
-  unicode.nfc(unicode.split_where(unicode.name_key(name), is_ignored).join(""))
+  folded = unicode.nfd(unicode.name_key(name))  // This comes first, as it can give an apostrophe.
+  var key = "", is_on_i = false
+  for char in folded.chars {
+    if is_ignored(char) or (is_on_i and char == dot_above) { continue }
+    if not unicode.category(char).label.starts_with("M") { is_on_i = char is 'i' | 'ı' }
+    key.push_char(if char == 'ı' { 'i' } else { char })
+  }
+
+  unicode.nfc(key)  // Accents that an ignored character kept apart may be out of order.
 }
+
+const dot_above: Char = '\u{307}'
 
 fn is_ignored(char: Char) -> Bool {
   char.is_space()
