@@ -1,14 +1,9 @@
 # Notes
 
 ## Open questions
-1. Should a name that begins with an initial need quotes? `Ada; Mr. B. Ben Roe` is read as one
-   direct transfer to "Mr. B. Ben Roe". If Mr. B. was an anonymous owner, a gap is hidden, and both
-   readers agree, so nothing warns of it. Refusing it would also refuse an unquoted `Dr. T. Vell`.
-2. Should a gap after a short word that isn't listed be refused? `Cmdr. John Keel` and
-   `Ada Vane, Ph.D., Ghent` each gain an owner and a gap, and the timeline gives no warning. Refusing
-   them would also refuse `Ada. Ben`. The gallery could add its own words to the list instead.
-3. Should a last entry with a written end gain leads from outside the period, if it has the
-   `--held-by` name? It doesn't, since `--held-by` never drops that hole. No verdict depends on it.
+1. Should a name with the apostrophe U+00B4, U+0060, U+2032 or U+FF07 be accepted in a line without
+   quotes? They're ignored when names are compared, but an unquoted `O´Neil` is refused for its
+   punctuation, as rule 15 requires.
 
 ## Rules that must always hold
 1. A gap is never presented as a direct transfer.

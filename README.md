@@ -97,9 +97,11 @@ stop may or may not be a gap, so the line is refused until the name is in quotes
 phrase comes next, as in `Mr. B. Sold to Ben`. There are two limits:
 
 - Any other abbreviation in mid-name needs quotes, or its full stop is read as a gap. Write
-  `"Cmdr. John Keel"`.
+  `"Cmdr. John Keel"`. Without them, that and `Ada Vane, Ph.D., Ghent` each gain an owner and a gap,
+  and the timeline gives no warning.
 - A name made only of titles and initials needs quotes, or a gap after it is read as part of a longer
   name. Write `"Col". Ben Roe` or `"Mr. B.". Ben Roe`. So does a place that's only St, Mt or Ft.
+  Both readers take `Mr. B. Ben Roe` for one name, so `compare` doesn't warn of it either.
 
 ### Fields that aren't places
 An unquoted field right after the name joins it if it's just Co, Ltd, Inc, Jr, Sr, Bros, Esq, Bt,
@@ -137,6 +139,10 @@ gap, a disputed semicolon or anyone else's entry separates them.
 An owner is *named* unless the name is anonymous, or its first word is `possibly` or `probably`, in
 any case. Other wordings of doubt aren't recognised, so `Perhaps Cy Roe`, `"Cy Roe?"` and
 `Cy Roe, probably` are named owners. A dealer never counts.
+
+**Only the wordings under Lenders are anonymous.** `a private collection`, `Whereabouts unknown` and
+`Paris, private collection` all count as named owners, so a work with one can be DOCUMENTED. Write
+`Private collection`, `Unknown` and `Private collection, Paris` instead.
 
 Only named owners account for an exhibition's time. So a lender who isn't in the line is no
 contradiction while an unnamed owner had the work.
@@ -180,7 +186,7 @@ That lists each entry that may have had the work in the period, then the holes, 
   from whom the work reached them with no gap or unnamed owner between. A loan by an identified
   lender who isn't in the line is a lead if, by its written dates, it must have ended after the last
   day of any of those owners' narrowed starts. The hole is still dropped if it has no possible day
-  in the period.
+  in the period. A last entry with a written end gains no such leads, since its hole isn't dropped.
 - A work's `made:` date may have any qualifier. Days before the first that it allows are cut from
   that work's period. `timeline` and `compare` only check that the row can be read.
 
@@ -274,7 +280,7 @@ Comparing:
   5,000 drawn works, every line of it is checked against a plain model too.
 - That a well-formed line is accepted, with the right names, places and dates, and that a full stop
   right before a comma never makes a gap.
-- Which words are a phrase, and that a phrase changes nothing else in how a line is read.
+- Which words are a phrase, and that an owner's phrase changes nothing else in how a line is read.
 - Which fields join the name, and which are refused as part of a date.
 - That both readers recover whatever the Python module writes, the module itself, and the code that
   hands its entries to `compare`.
