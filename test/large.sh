@@ -36,6 +36,7 @@ save(
     "; ".join(f"sold to Dr. T. {name(n)}, {1000 + n // 20}" for n in numbers) + "; given to Ada, 2000",
     [(2500, "Otto")] * COUNT,
 )
+save("long_name", "Ada " + "sold by descent given İʼ " * COUNT + " " * 50 * COUNT + "Vane")
 END
 
 # Takes a catalogue, the timeline's exit code, and a text with the number of lines that have it.
@@ -52,6 +53,7 @@ check long_line 0 'Dealer, not owner' 13333
 check backward 1 '. Owner: ' 20000
 check one_name 0 'more than one entry' 20000
 check joined 0 'more than one entry' 20000
+check long_name 0 '1. Owner: Ada sold' 1
 
 # The readers differ on a line with phrases, so this one has its own check.
 "$PROGRAM" timeline phrases > out
@@ -73,3 +75,4 @@ check_audit long_line 1 'Dealer, not owner' 13333
 check_audit backward 1 'Its records contradict each other.' 1
 check_audit many_holes 1 'No named owner between' 20001
 check_audit phrases 1 'lead: Otto lent it' 20000
+check_audit long_name 1 '1. Owner: Ada sold' 1
