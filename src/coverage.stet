@@ -45,6 +45,8 @@ pub spec fn is_run(run: Run, stays: [Stay]) -> Bool {
 // Both are named owners. There's no gap between them, no semicolon that may be one, and no unnamed
 // owner.
 pub spec fn are_joined_owners(first: Int, last: Int, stays: [Stay]) -> Bool {
+  opaque  // Most proofs only pass this along, and get lost in how names are compared.
+
   0 <= first <= last < stays.size
     and stays[first].entry.role == :owner
     and stays[last].entry.role == :owner

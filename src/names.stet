@@ -19,17 +19,23 @@ pub fn is_doubted(name: Str) -> Bool {
 }
 
 // Two spellings of one name have the same key, as "U.S. Trust" and "us trust" do.
-// Turkish pairs I with ı and İ with i, so those four are one letter, and a dot on it is no accent.
 pub fn name_key(name: Str) -> Text {
   folded = unicode.nfd(unicode.name_key(name))  // This comes first, as it can give an apostrophe.
-  var key = "", is_on_i = false
-  for char in folded.chars {
-    if is_ignored(char) or (is_on_i and char == dot_above) { continue }
+  letters = unicode.split_where(folded, is_ignored).join("")
+  unicode.nfc(with_plain_i(letters))  // This orders accents that an ignored character kept apart.
+}
+
+// Turkish pairs I with ı and İ with i, so those four are one letter, and a dot on it is no accent.
+// The text is in lower case, and each accent is a character of its own.
+fn with_plain_i(text: Str) -> Text {
+  var plain = "", is_on_i = false
+  for char in text.chars {
+    if is_on_i and char == dot_above { continue }
     if not unicode.category(char).label.starts_with("M") { is_on_i = char is 'i' | 'ı' }
-    key.push_char(if char == 'ı' { 'i' } else { char })
+    plain.push_char(if char == 'ı' { 'i' } else { char })
   }
 
-  unicode.nfc(key)  // Accents that an ignored character kept apart may be out of order.
+  plain
 }
 
 const dot_above: Char = '\u{307}'
