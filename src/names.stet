@@ -20,8 +20,10 @@ pub fn is_doubted(name: Str) -> Bool {
 
 // Two spellings of one name have the same key, as "U.S. Trust" and "us trust" do.
 pub fn name_key(name: Str) -> Text {
+  if name.is_ascii() { return without_ignored(name).lower_ascii() }  // This is only for speed.
+
   folded = unicode.nfd(unicode.name_key(name))  // This comes first, as it can give an apostrophe.
-  letters = unicode.split_where(folded, is_ignored).join("")
+  letters = without_ignored(folded)
   unicode.nfc(with_plain_i(letters))  // This orders accents that an ignored character kept apart.
 }
 
@@ -39,6 +41,8 @@ fn with_plain_i(text: Str) -> Text {
 }
 
 const dot_above: Char = '\u{307}'
+
+fn without_ignored(text: Str) -> Text { unicode.split_where(text, is_ignored).join("") }
 
 fn is_ignored(char: Char) -> Bool {
   char.is_space()

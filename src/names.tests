@@ -53,6 +53,12 @@ test "the four forms of i are one letter, under any accent and in any word" {
   expect is_anonymous("PR{letter}VATE COLLECT{letter}ON") and is_doubted("POSS{letter}BLY Cy")
 }
 
+test "an ASCII name has the same key as it does with an invisible character" {
+  char = Char(u8(each(0..128)))
+  name = each("{char}", "A{char}b")
+  expect name_key(name) == name_key("{name}\u{200b}")
+}
+
 const readme: [u8] = embed "../README.md"
 
 test "README.md lists every anonymous lender" {
