@@ -1294,3 +1294,225 @@ test "case is ignored in Turkish names, and accents still count" with scenarios 
 
   expect_audit("'1933 to 1945' --held-by YILMAZ", works, printed, exit_code: 1)
 }
+
+test "a phrase doesn't settle a disputed semicolon" with scenarios {
+  works = """
+    work: Pears
+    line: Ada Vane, 1900 to 1920; sold to Ben Keel, 2 May 1925 to 1950.
+    """
+
+  printed = """
+    Pears
+      Nothing is recorded before this.
+      1. Owner: Ada Vane
+         from   1900
+         until  1920 DISPUTED
+      ? The line has a semicolon here, but the date is disputed, so there may be a gap. It came by sale.
+      2. Owner: Ben Keel
+         from   2 May 1925 DISPUTED
+         until  1950
+      Nothing is recorded after this.
+      CONTRADICTION: Ben Keel acquired it on 2 May 1925 (entry 2),
+         but Ada Vane parted with it in 1920 (entry 1).
+         The first can't be later than the second, because:
+         - a direct transfer leaves no time in between
+    """
+
+  expect_printed("timeline", works, printed, exit_code: 1)
+}
+
+test "a phrase doesn't close a gap, in a file with a comment and CR LF" with scenarios {
+  works = """
+    # An invented work.
+    work: Figs
+    line: Given to Ada Vane, around June 1920 to before 1930. Sold to Ben Keel, after 1940 to 1950.
+    exhibition: 1935 | Winter Salon
+    """
+
+  printed = """
+    Figs
+      Nothing is recorded before this, except that it came by gift.
+      1. Owner: Ada Vane
+         from   between January 1920 and November 1920 (written: around June 1920)
+         until  between 1920 and 1929 (written: before 1930)
+                  not before 1920, since Ada Vane acquired it around June 1920 (entry 1)
+      : GAP. Nothing records how it reached Ben Keel, except that it came by sale.
+      :   certainly undocumented: 1930 to 1940
+      :   possibly undocumented: 1920 to 1950
+      2. Owner: Ben Keel
+         from   between 1941 and 1950 (written: after 1940)
+                  not after 1950, since Ben Keel parted with it in 1950 (entry 2)
+         until  1950
+      Nothing is recorded after this.
+      Exhibition 1: Winter Salon, 1935
+         No lender is named, so it narrows nothing.
+         It falls in the gap before entry 2, and doesn't close it.
+    """
+
+  with_tool(() => {
+    scenarios.write_file("works.txt", "{works}\n".replace("\n", "\r\n"))
+    expect run_command("timeline works.txt") == CommandResult { stdout: "{printed}\n" }
+  })
+}
+
+test "compare shows round brackets, two refusals, and a phrase if nothing else differs"
+    with scenarios {
+  works = """
+    work: Plums
+    line: Ada; (Roux).
+    work: Sloes
+    line: Ada;
+    work: Haws
+    line: Ada.Ben; sold to Cy; Cy
+    """
+
+  printed = """
+    Plums
+      Entry 2 differs.
+        old: owner "(Roux)", undated, by direct transfer
+        new: dealer "Roux", undated, by direct transfer
+      Both would agree on: Ada; [Roux].
+
+    Sloes
+      The old reader refuses the line: an entry has no name
+      The new reader refuses the line: a name or a place is missing
+
+    Haws
+      Entry 1 differs.
+        old: owner "Ada.Ben", undated, from an unknown source
+        new: owner "Ada", undated, from an unknown source
+      Entry 2 differs.
+        old: owner "sold to Cy", undated, by direct transfer
+        new: owner "Ben", undated, from an unknown source
+      Entry 3 differs.
+        old: owner "Cy", undated, by direct transfer
+        new: owner "Cy", undated, by direct transfer, by sale
+      Entry 4 differs.
+        old: no such entry
+        new: owner "Cy", undated, by direct transfer
+    """
+
+  expect_printed("compare", works, printed, exit_code: 1)
+}
+
+test "a second made: stops the audit before anything is printed" with scenarios {
+  works = "work: Limes\nline: Ada Vane, 1900 to 1950.\nmade: 1899\nmade: 1900\n"
+  with_tool(() => {
+    expect run_command("audit - '1933 to 1945'", input: works) == CommandResult {
+      exit_code: 2,
+      stderr: "provenance: line 4: a work can have only one made:\n",
+    }
+  })
+}
+
+test "an odd apostrophe needs quotes, and a dealer's phrase is the last mistake reported"
+    with scenarios {
+  works = """
+    work: Olives
+    line: O\u{b4}Neil, 1900.
+    work: Capers
+    line: [sold to Roux, 1920s].
+    work: Dates
+    line: [sold to Roux, May, 1920].
+    work: Lemons
+    line: [sold to Roux, given to Ben].
+    work: Melons
+    line: sold to [Roux], 1920.
+    """
+
+  printed = """
+    Olives
+      UNREADABLE: a name or a place with digits or punctuation needs quotes around it: O\u{b4}Neil
+
+    Capers
+      UNREADABLE: these aren't dates, and such a place would need quotes: 1920s
+
+    Dates
+      UNREADABLE: "May" may be a place or part of the date, so rewrite the date or put that place in quotes
+
+    Lemons
+      UNREADABLE: "given to" must begin its entry, or be inside quotes
+
+    Melons
+      UNREADABLE: brackets have to enclose one whole entry: [Roux], 1920
+    """
+
+  expect_printed("timeline", works, printed, exit_code: 1)
+}
+
+test "the audit's known limits give the answers that README.md warns of" with scenarios {
+  works = """
+    work: Quinces
+    line: Ada, 1900; probably Ben, 1950.
+    work: Medlars
+    line: Ada, 1944 to 1960.
+    made: around 1940
+    work: Grapes
+    line: Ada, 1900; [Roux, 1910 to 1912]; Ada, 1912 to 1950.
+    exhibition: 1905 to 1920 | Salon | Ada
+    work: Kiwis
+    line: Ada, 1900 to 1950.
+    exhibition: 1920 | Salon | ?
+    """
+
+  printed = """
+    Quinces: DOCUMENTED
+      May have had it then:
+        1. Owner: Ada
+
+    Medlars: UNDOCUMENTED
+      May have had it then:
+        1. Owner: Ada
+      No named owner between its making and Ada (entry 1):
+        certainly: 1935 to 1943
+        possibly: 1935 to 1944
+
+    Grapes: UNCHECKED
+      Its records contradict each other.
+
+    Kiwis: UNCHECKED
+      Its records contradict each other.
+
+    1 documented, 0 uncertain, 1 undocumented, 2 unchecked, 0 not yet made.
+    """
+
+  expect_audit("'1933 to 1945'", works, printed, exit_code: 1)
+}
+
+test "a late loan is a lead for the last hole alone, even past an anonymous dealer" with scenarios {
+  works = """
+    work: Almonds
+    line: Ada, 1900 to 1935. [Roux, 1938]; Museum, 1940.
+    exhibition: 1936 | Winter Salon | Cy
+    exhibition: 1950 | Spring Salon | Otto
+    work: Damsons
+    line: Ada, 1900; [Unknown, 1905]; Museum, around 1925.
+    exhibition: 1928 | Salon | Otto
+    """
+
+  printed = """
+    Almonds: UNDOCUMENTED
+      May have had it then:
+        1. Owner: Ada
+        2. Dealer, not owner: Roux
+        3. Owner: Museum
+      No named owner between Ada (entry 1) and Museum (entry 3):
+        certainly: 1936 to 1939
+        possibly: 1935 to 1940
+        lead: Cy lent it to Winter Salon, 1936 (exhibition 1)
+      No named owner between Museum (entry 3) and today:
+        possibly: 1940 to 1945
+        lead: Otto lent it to Spring Salon, 1950 (exhibition 2)
+
+    Damsons: UNCERTAIN
+      May have had it then:
+        3. Owner: Museum
+      No named owner between Museum (entry 3) and today:
+        possibly: 1933 to 1945
+        lead: Otto lent it to Salon, 1928 (exhibition 1)
+
+    0 documented, 1 uncertain, 1 undocumented, 0 unchecked, 0 not yet made.
+    """
+
+  expect_audit("'1933 to 1945' --held-by Museum", works, printed, exit_code: 1)
+}

@@ -63,6 +63,17 @@ test "an entry needs a name" {
   ) fails :blank_field
 }
 
+// Each line mends just the mistake that's reported for the line above it.
+test "of an entry's several mistakes, the same one is always reported" {
+  expect read_line("[sold to given to R2, bequeathed to, May, 1920s)") fails :stray_bracket(_)
+  expect read_line("[sold to given to R2, bequeathed to, May, 1920s]") fails :blank_field
+  expect read_line("[sold to R2, bequeathed to, May, 1920s]") fails :misplaced_phrase(:bequest)
+  expect read_line("[sold to R2, May, 1920s]") fails :bad_dates("1920s")
+  expect read_line("[sold to R2, May, 1920]") fails :bad_words("R2")
+  expect read_line("[sold to Roux, May, 1920]") fails :doubtful_place("May")
+  expect read_line("[sold to Roux, 1920]") fails :dealer_phrase(:sale)
+}
+
 table Fragment | text: Str {
   name         | "Ada"
   initial      | "É"
