@@ -6,6 +6,7 @@ import ./holes { Hole }
 import ./names
 import ./narrowing
 import ./ranges { Day, Range }
+import ./runs
 import ./sightings
 import ./timeline { Showing, Stay, Timeline, fits_stays }
 
@@ -54,7 +55,7 @@ pub fn of(timeline: Timeline, made: Date?, question: Question) -> Audit {
         and question.period.allows(day)
         and narrowing.first_day(dates.range_of(made).earliest) <= day
         and is_still_held(day, days, timeline.stays, question.held_by) {
-      holes.has_named_owner(day, days, timeline.stays)
+      runs.has_named_owner(day, days, timeline.stays)
     }
   }
 
@@ -66,7 +67,7 @@ pub fn of(timeline: Timeline, made: Date?, question: Question) -> Audit {
         and question.period.allows(day)
         and narrowing.first_day(dates.range_of(made).earliest) <= day
         and any showing in timeline.showings { is_crowded_out(showing, timeline.stays) } {
-      holes.has_named_owner(day, days, timeline.stays)
+      runs.has_named_owner(day, days, timeline.stays)
     }
   }
 
@@ -123,7 +124,7 @@ pub fn of(timeline: Timeline, made: Date?, question: Question) -> Audit {
 
   stays = timeline.stays
   is_held = ends_with_current_owner(stays, question.held_by)
-  since = if is_held { owned_since(stays) } else { none }
+  since = if is_held { owned_since(timeline) } else { none }
   var found = holes.with_leads(holes.holes_of(stays, period), timeline.showings, since)
   if is_held {
     found.retain(hole => hole.next is not none or not hole.leads.is_empty())
@@ -185,26 +186,21 @@ fn ends_with_current_owner(stays: [Stay], held_by: Text?) -> Bool {
     and names.name_key(name) == names.name_key(last.name)
 }
 
-// Goes back through the named owners at the end of the line, as far as a gap or an unnamed owner.
-// Returns the earliest day by which one of them must have got the work, if there's such a day.
-fn owned_since(stays: [Stay]) -> Day? {
-  claim every index, stay in stays {
-    if is_unbroken_from(index, stays) and stay.start.range.latest is some(day) {
+// The earliest day by which one of the last run's owners must have got the work, if there's such a
+// day.
+fn owned_since(timeline: Timeline) -> Day? {
+  claim every index, stay in timeline.stays {
+    if timeline.contradictions.is_empty()
+        and is_unbroken_from(index, timeline.stays)
+        and stay.start.range.latest is some(day) {
       result is some(since) and since <= day
     }
   }
 
-  var since: Day? = none
-  for stay in reverse stays {
-    if stay.entry.role == :owner {
-      if not stay.entry.is_named_owner() { break }
-      if stay.start.range.latest is some(day) { since = min(day, since else day) }
-    }
-
-    if stay.entry.link == :gap { break }
-  }
-
-  since
+  run = try runs.runs_of(timeline.stays).last()
+  timeline.stays[run.first_owner..=run.last_owner]
+    .filter_map(stay => if stay.entry.role == :owner { stay.start.range.latest } else { none })
+    .min()
 }
 
 fn holders_in(stays: [Stay], period: Range) -> List<Size> {

@@ -3,58 +3,8 @@ import ./entries { Entry }
 import ./history
 import ./narrowing { Finding, first_day, last_day }
 import ./ranges { Day, Range }
+import ./runs { Run, is_run }
 import ./timeline { Stay, entries_of, fits_stays }
-
-// A named owner, and the entries that follow by direct transfers. A gap or an unnamed owner ends a
-// run, and so does a disputed semicolon, since that may be a gap.
-pub data Run { first_owner: Size, last_owner: Size, last: Size }
-
-// Dealers who come before a run's first owner are in no run. The work then belongs to someone who
-// isn't named.
-pub fn runs_of(stays: [Stay]) -> List<Run> {
-  claim every run in result { is_run(run, stays) }
-
-  var runs = List<Run>(), is_owned = false
-  for index, stay in stays {
-    invariant if is_owned { runs.size > 0 and runs[runs.size - 1].last == index - 1 }
-
-    is_named = stay.entry.is_named_owner()
-    is_unnamed = stay.entry.role == :owner and not is_named
-    if stay.arrival is not :direct or is_unnamed { is_owned = false }
-    if is_named and not is_owned {
-      runs.push(Run { first_owner: index, last_owner: index, last: index })
-      is_owned = true
-    } else if is_owned {
-      edit run = runs[runs.size - 1]
-      run.last = index
-      if is_named { run.last_owner = index }
-    }
-  }
-
-  runs
-}
-
-pub spec fn is_run(run: Run, stays: [Stay]) -> Bool {
-  are_joined_owners(run.first_owner, run.last_owner, stays)
-    and run.last_owner <= run.last < stays.size
-    and every at in run.last_owner + 1..=run.last {
-      stays[at].arrival is :direct and stays[at].entry.role == :dealer
-    }
-}
-
-// Both are named owners. There's no gap between them, no semicolon that may be one, and no unnamed
-// owner.
-pub spec fn are_joined_owners(first: Int, last: Int, stays: [Stay]) -> Bool {
-  opaque  // Most proofs only pass this along, and get lost in how names are compared.
-
-  0 <= first <= last < stays.size
-    and stays[first].entry.role == :owner
-    and stays[last].entry.role == :owner
-    and (every at in first + 1..=last { stays[at].arrival is :direct })
-    and every at in first..=last {
-      stays[at].entry.role == :dealer or stays[at].entry.is_named_owner()
-    }
-}
 
 // The days on which, by the line, one of the run's owners certainly owned the work. A disputed date
 // at either end counts as it's written.

@@ -4,6 +4,7 @@ import ./dates
 import ./history
 import ./narrowing { Finding }
 import ./ranges { Day, Range }
+import ./runs { are_successive, has_named_owner }
 import ./timeline { Showing, Stay, entries_of, fits_stays }
 
 // The time between two named owners, which are none for the work's making and for today.
@@ -37,15 +38,10 @@ pub fn holes_of(stays: [Stay], period: Range) -> List<Hole> {
     }
   }
 
-  var holes = List<Hole>(), previous: Size? = none, is_owned = false
-  for index, stay in stays {
-    invariant are_successive(previous, index, stays)
-    invariant if is_owned {
-      previous is some(owner) and every at in owner + 1..index {
-        stays[at].entry.role == :dealer and stays[at].entry.link == :direct
-      }
-    }
-
+  owned = runs.runs_of(stays)
+  var holes = List<Hole>(), previous: Size? = none
+  for at, run in owned {
+    invariant previous == runs.owner_before(at, owned)
     invariant every days: [Int], day: Day {
       if fits_stays(days, stays)
           and period.allows(day)
@@ -55,29 +51,21 @@ pub fn holes_of(stays: [Stay], period: Range) -> List<Hole> {
       }
     }
 
-    if stay.entry.link == :gap { is_owned = false }
-    if stay.entry.role == :dealer { continue }
-    if not stay.entry.is_named_owner() {
-      is_owned = false
-      continue
+    prove every days: [Int], day: Day {
+      if fits_stays(days, stays)
+          and history.began(run.first_owner, days) <= day <= history.ended(run.last_owner, days) {
+        has_named_owner(day, days, stays)
+      }
+    } by {
+      runs.has_owner_on(day, days, stays, run.first_owner, run.last_owner)
     }
 
-    if not is_owned and hole_between(previous, index, stays, period) is some(hole) {
-      holes.push(hole)
-    }
-
-    previous = index
-    is_owned = true
+    if hole_between(previous, run.first_owner, stays, period) is some(hole) { holes.push(hole) }
+    previous = run.last_owner
   }
 
   if hole_between(previous, none, stays, period) is some(hole) { holes.push(hole) }
   holes
-}
-
-pub spec fn has_named_owner(day: Int, days: [Int], stays: [Stay]) -> Bool {
-  any index, stay in stays {
-    stay.entry.is_named_owner() and history.began(index, days) <= day <= history.ended(index, days)
-  }
 }
 
 pub spec fn is_unowned(certain: Range?, days: [Int], stays: [Stay]) -> Bool {
@@ -93,15 +81,6 @@ pub spec fn Hole.explains(self, day: Int, days: [Int], stays: [Stay]) -> Bool {
       every index, stay in stays {
         if stay.entry.is_named_owner() { history.ended(index, days) < day }
       }
-    }
-}
-
-// `previous` is the last named owner before `next`, if there's any.
-spec fn are_successive(previous: Size?, next: Int, stays: [Stay]) -> Bool {
-  next <= stays.size
-    and (if previous is some(owner) { owner < next and stays[owner].entry.is_named_owner() })
-    and every at in 0..next {
-      if stays[at].entry.is_named_owner() { previous is some(owner) and at <= owner }
     }
 }
 

@@ -4,6 +4,7 @@ import ./coverage
 import ./history
 import ./loans { Holders }
 import ./ranges { Range }
+import ./runs { Run }
 import ./timeline { Showing, Stay, Timeline, fits_stays }
 
 pub type Sighting =
@@ -37,7 +38,7 @@ pub fn sightings_of(timeline: Timeline) -> List<Sighting?> {
 
   stays = timeline.stays
   gaps = coverage.gaps_of(stays).filter_map(gap => certain_gap(gap))
-  owned = coverage.runs_of(stays).filter_map(run => certainly_owned(stays, run))
+  owned = runs.runs_of(stays).filter_map(run => certainly_owned(stays, run))
 
   prove every days: [Int] {
     if fits_stays(days, stays) {
@@ -59,7 +60,7 @@ spec fn Sighting.suits(self, showing: Showing, stays: [Stay]) -> Bool {
     :in_gap(next) =>
       showing.lender is :unnamed | :anonymous | :not_in_line and is_gap_before(next, stays)
     :lender_left_out(first, last) =>
-      showing.lender is :not_in_line and coverage.are_joined_owners(first, last, stays)
+      showing.lender is :not_in_line and runs.are_joined_owners(first, last, stays)
     :outside_lender_entries => showing.lender is :several(_)
   }
 }
@@ -120,7 +121,7 @@ fn certain_gap(gap: coverage.Gap) -> Stretch? {
   Stretch { days: try (try gap.period).certain, meaning: :in_gap(gap.next) }
 }
 
-fn certainly_owned(stays: [Stay], run: coverage.Run) -> Stretch? {
+fn certainly_owned(stays: [Stay], run: Run) -> Stretch? {
   days = try coverage.owned_days(stays, run)
   Stretch { days, meaning: :lender_left_out(run.first_owner, run.last_owner) }
 }

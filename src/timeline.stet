@@ -17,11 +17,17 @@ pub data Stay { entry: Entry, arrival: Arrival, start: Finding, end: Finding }
 
 pub data Showing { exhibition: Exhibition, lender: Lender, opening: Finding, closing: Finding }
 
-pub data Timeline {
-  stays: List<Stay>,
-  showings: List<Showing>,
-  contradictions: List<Contradiction>,
+pub type Timeline {
+  pub readonly stays: List<Stay>,
+  pub readonly showings: List<Showing>,
+  pub readonly contradictions: List<Contradiction>,
 }
+  // **Without a contradiction, every semicolon is a direct transfer.**
+  claim if @contradictions.is_empty() {
+    every at in 1..@stays.size {
+      if @stays[at].entry.link == :direct { @stays[at].arrival is :direct }
+    }
+  }
 
 pub fn build(entries: [Entry], exhibitions: [Exhibition]) -> Timeline {
   // **No dealer becomes an owner,** since every entry is kept as it was read.
