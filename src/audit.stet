@@ -1,14 +1,14 @@
 // Decides whether a work had a named owner throughout a period.
 import ./dates { Date }
 import ./events
+import ./held_by { ends_with_current_owner, has_late_loan, is_late_loan, is_still_held }
 import ./history
-import ./holes { Hole }
-import ./names
+import ./holes { Hole, Search }
 import ./narrowing
 import ./ranges { Day, Range }
 import ./runs
 import ./sightings
-import ./timeline { Showing, Stay, Timeline, fits_stays }
+import ./timeline { Stay, Timeline, fits_stays }
 
 // What the gallery wants to know of each work.
 pub data Question { period: Range, held_by: Text? = none }
@@ -47,44 +47,43 @@ pub fn Audit.verdict(self) -> Verdict {
 }
 
 pub fn of(timeline: Timeline, made: Date?, question: Question) -> Audit {
-  // **A documented work had a named owner on each day of the period** since it could have been
-  // made, in every history in which its current owner still has it.
+  // **A documented work had a named owner on each audited day,** in every history in which its
+  // current owner still has it.
   claim every days: [Int], day: Day {
     if result.verdict() == :documented
         and fits_stays(days, timeline.stays)
-        and question.period.allows(day)
-        and narrowing.first_day(dates.range_of(made).earliest) <= day
+        and is_audited(day, question.period, made)
         and is_still_held(day, days, timeline.stays, question.held_by) {
       runs.has_named_owner(day, days, timeline.stays)
     }
   }
 
-  // **--held-by isn't relied on if the line would then leave no room for an outsider.** Such a
-  // work is only documented if its records alone give it a named owner on each of those days.
+  // **--held-by isn't relied on if there's a late loan.** Such a work is only documented if its
+  // records alone give it a named owner on each audited day.
   claim every days: [Int], day: Day {
     if result.verdict() == :documented
         and fits_stays(days, timeline.stays)
-        and question.period.allows(day)
-        and narrowing.first_day(dates.range_of(made).earliest) <= day
-        and any showing in timeline.showings { is_crowded_out(showing, timeline.stays) } {
+        and is_audited(day, question.period, made)
+        and has_late_loan(timeline) {
       runs.has_named_owner(day, days, timeline.stays)
     }
   }
 
-  // **Such a loan keeps every hole that has a possible day in the period,** and is a lead for the
+  // **A late loan keeps every hole that has a possible day in the period,** and is a lead for the
   // one after the current owner.
   claim every at, showing in timeline.showings {
     if result is :checked(_, found)
-        and is_crowded_out(showing, timeline.stays)
+        and is_late_loan(showing, timeline.stays)
         and ends_with_current_owner(timeline.stays, question.held_by)
         and question.period.overlap(Range { earliest: dates.range_of(made).earliest })
           is some(period) {
-      every hole in holes.holes_of(timeline.stays, period) {
-        any kept in found {
-          Hole { ..kept, leads: hole.leads } == hole
-            and (if hole.next is none { kept.leads.has(at) })
+      search = Search(timeline, period)
+      (every hole in search.holes_before_runs() { found.has(hole) })
+        and if search.last_hole() is some(hole) {
+          any kept in found {
+            Hole { ..kept, leads: hole.leads } == hole and kept.leads.has(at)
+          }
         }
-      }
     }
   }
 
@@ -95,12 +94,11 @@ pub fn of(timeline: Timeline, made: Date?, question: Question) -> Audit {
     }
   }
 
-  // **Everyone who had the work on a day of that period is listed.**
+  // **Everyone who had the work on an audited day is listed.**
   claim every days: [Int], day: Day {
     if result is :checked(holders, _)
         and fits_stays(days, timeline.stays)
-        and question.period.allows(day)
-        and narrowing.first_day(dates.range_of(made).earliest) <= day {
+        and is_audited(day, question.period, made) {
       every index in 0..timeline.stays.size {
         if history.began(index, days) <= day <= history.ended(index, days) { holders.has(index) }
       }
@@ -122,48 +120,21 @@ pub fn of(timeline: Timeline, made: Date?, question: Question) -> Audit {
   if has_record_before(timeline, first_day) { return :unchecked(:before_made) }
   period = question.period.overlap(Range { earliest: first_day }) else return :not_yet_made
 
-  stays = timeline.stays
-  is_held = ends_with_current_owner(stays, question.held_by)
-  since = if is_held { owned_since(timeline) } else { none }
-  var found = holes.with_leads(holes.holes_of(stays, period), timeline.showings, since)
-  if is_held {
-    found.retain(hole => hole.next is not none or not hole.leads.is_empty())
-  }
-
-  :checked(holders_in(stays, period), found)
-}
-
-// What --held-by adds to the records: if the last entry is a named owner with that name and no
-// written end, then it hadn't parted with the work before this day.
-spec fn is_still_held(day: Int, days: [Int], stays: [Stay], held_by: Text?) -> Bool {
-  name = held_by else return true
-  last = stays.last()?.entry else return true
-  if last.is_named_owner()
-      and last.span.end is none
-      and not names.is_anonymous(name)
-      and names.name_key(name) == names.name_key(last.name) {
-    day <= history.ended(stays.size - 1, days)
-  }
-}
-
-// An outsider's loan that must have ended after a day since which named owners have had the work,
-// if the last entry still does.
-spec fn is_crowded_out(showing: Showing, stays: [Stay]) -> Bool {
-  any index, stay in stays {
-    is_unbroken_from(index, stays)
-      and stay.start.range.latest is some(day)
-      and holes.is_outside_loan_past(showing, day)
-  }
-}
-
-// This entry is a named owner, and no gap or unnamed owner comes after it.
-spec fn is_unbroken_from(owner: Int, stays: [Stay]) -> Bool {
-  0 <= owner < stays.size
-    and stays[owner].entry.is_named_owner()
-    and every at in owner + 1..stays.size {
-      stays[at].entry.link == :direct
-        and (stays[at].entry.role == :dealer or stays[at].entry.is_named_owner())
+  search = Search(timeline, period)
+  var found = search.holes_before_runs()
+  prove every days: [Int], day: Day {
+    if fits_stays(days, timeline.stays) and period.allows(day) and found.is_empty() {
+      runs.has_named_owner(day, days, timeline.stays) or search.is_after_last_run(day, days)
     }
+  }
+
+  if held_by.last_hole(search, question.held_by) is some(hole) { found.push(hole) }
+  :checked(holders_in(timeline.stays, period), found)
+}
+
+// A day of the period since the work could have been made.
+spec fn is_audited(day: Int, period: Range, made: Date?) -> Bool {
+  period.allows(day) and narrowing.first_day(dates.range_of(made).earliest) <= day
 }
 
 fn has_contradiction(timeline: Timeline) -> Bool {
@@ -175,32 +146,6 @@ fn has_record_before(timeline: Timeline, first_day: Day?) -> Bool {
   spans = timeline.stays.map(stay => stay.entry.span)
     + timeline.showings.map(showing => showing.exhibition.span)
   events.written_ranges(spans).any(written => ranges.is_crossed(first_day, written.latest))
-}
-
-fn ends_with_current_owner(stays: [Stay], held_by: Text?) -> Bool {
-  name = held_by else return false
-  last = stays.last()?.entry else return false
-  last.is_named_owner()
-    and last.span.end is none
-    and not names.is_anonymous(name)
-    and names.name_key(name) == names.name_key(last.name)
-}
-
-// The earliest day by which one of the last run's owners must have got the work, if there's such a
-// day.
-fn owned_since(timeline: Timeline) -> Day? {
-  claim every index, stay in timeline.stays {
-    if timeline.contradictions.is_empty()
-        and is_unbroken_from(index, timeline.stays)
-        and stay.start.range.latest is some(day) {
-      result is some(since) and since <= day
-    }
-  }
-
-  run = try runs.runs_of(timeline.stays).last()
-  timeline.stays[run.first_owner..=run.last_owner]
-    .filter_map(stay => if stay.entry.role == :owner { stay.start.range.latest } else { none })
-    .min()
 }
 
 fn holders_in(stays: [Stay], period: Range) -> List<Size> {

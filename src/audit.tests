@@ -62,7 +62,7 @@ test "a loan after the current owner's start is a lead, even outside the period"
   expect leads_of("Ben, 1920.", ["1950", "1910", "1940", "1930"]) == [[0, 2, 3]]
 }
 
-test "a later loan is measured from the narrowed start, which needs a last day" {
+test "a late loan is measured from the narrowed start, which needs a last day" {
   expect leads_of("Ada, 1900 to 1922; Ben, around 1925.", ["1923"]) == [[0]]
   expect leads_of("Ada, 1900; Ben, after 1920.", ["1950"]) == [[0]]
   expect leads_of("Ada, after 1900; Ben, after 1920.", ["1950"]) == [[]]
@@ -85,13 +85,13 @@ test "an earlier owner's start counts if no gap or unnamed owner comes between" 
   expect leads_of("[Roux, 1900]; Ben, around 1925.", ["1928"]) == []
 }
 
-test "a later loan is a lead for no other hole, and only with a current owner" {
+test "a late loan is a lead for no other hole, and only with a current owner" {
   expect leads_of("Ada, 1900 to 1935. Ben, 1940.", ["1950"]) == [[], [0]]
   expect leads_of("Ben, 1920.", ["1950"], held_by: each(none, some("Ada"))) == [[]]
   expect leads_of(each("Ben, 1920 to 1940.", "Ben, 1900; [Ben, 1920]."), ["1950"]) == [[]]
 }
 
-test "a later loan doesn't keep a hole that has no possible day in the period" {
+test "a late loan doesn't keep a hole that has no possible day in the period" {
   expect leads_of("Ada, 1900; Ben, 1946.", ["1950"]) == []
   expect leads_of("Ada, 1900; Ben, 31 December 1945.", ["1950"]) == [[0]]
 }

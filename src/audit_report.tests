@@ -138,8 +138,8 @@ fn Case.expected_leads(self, possible: Days, starts: [Int]) -> List<Text> {
     written = [shown.span.start, shown.span.end].filter(date => date is not none)
     (first, last) = (Days.of(written[0]).first, Days.of(written[written.size - 1]).last)
     closing = @model.events[2 * (@model.work.entries.size + index) + 1].known
-    is_later = starts.any(start => start < closing.first)
-    if cut(first, last, possible) is none and not is_later { continue }
+    is_late = starts.any(start => start < closing.first)
+    if cut(first, last, possible) is none and not is_late { continue }
     when = shown.span.describe()
     lines.push("  lead: {lender} lent it to {shown.title}, {when} (exhibition {index + 1})")
   }

@@ -3,9 +3,16 @@ import ./reader
 
 const period = dates.read_period("1933 to 1945") else panic("bad period")
 
+fn holes_of(timeline: Timeline) -> List<Hole> {
+  search = Search(timeline, period)
+  var found = search.holes_before_runs()
+  if search.last_hole() is some(hole) { found.push(hole) }
+  found
+}
+
 // Gives the entries on each side of each hole, its certain days and its possible days.
 fn holes_in(line: Str) -> List<Text> {
-  holes_of(timeline.build(reader.read_line(line), []).stays, period).map(hole => {
+  holes_of(timeline.build(reader.read_line(line), [])).map(hole => {
     sides = [hole.previous, hole.next].map(side => side.map(owner => "{owner + 1}") else "open")
     certain = hole.certain?.describe_stretch() else "none"
     "{sides.join("-")}: {certain} / {hole.possible.describe_stretch()}"
@@ -44,7 +51,7 @@ fn has_leads(when: Str, lender: Text? = "Cy") -> List<Bool> {
   span = dates.read_span(when) else panic("bad dates")
   entries = reader.read_line("[Roux]; Ada, 1935 to 1942; [Roux].")
   built = timeline.build(entries, [Exhibition { title: "Salon", span, lender }])
-  with_leads(holes_of(built.stays, period), built.showings).map(hole => hole.leads == [0])
+  holes_of(built).map(hole => hole.leads == [0])
 }
 
 test "a lead's written dates overlap the hole's possible days in the period" {

@@ -13,8 +13,7 @@ pub fn runs_of(stays: [Stay]) -> List<Run> {
   claim every run in result { is_run(run, stays) }
 
   // **No named owner is left out,** and no run stops short.
-  claim leave_no_owner_out(result, stays.size, stays)
-  claim every run in result { run.last == stays.size - 1 or is_break(stays[run.last + 1]) }
+  claim are_runs_of(result, stays)
 
   var runs = List<Run>(), is_owned = false
   for index, stay in stays {
@@ -62,13 +61,21 @@ pub spec fn are_joined_owners(first: Int, last: Int, stays: [Stay]) -> Bool {
     }
 }
 
+pub spec fn are_runs_of(runs: [Run], stays: [Stay]) -> Bool {
+  opaque
+
+  leave_no_owner_out(runs, stays.size, stays) and every run in runs {
+    is_run(run, stays) and (run.last == stays.size - 1 or is_break(stays[run.last + 1]))
+  }
+}
+
 // No run goes on into this entry.
-pub spec fn is_break(stay: Stay) -> Bool {
+spec fn is_break(stay: Stay) -> Bool {
   stay.arrival is not :direct or (stay.entry.role == :owner and not stay.entry.is_named_owner())
 }
 
 // The runs are in order, and have all the named owners among the first `count` entries.
-pub spec fn leave_no_owner_out(runs: [Run], count: Int, stays: [Stay]) -> Bool {
+spec fn leave_no_owner_out(runs: [Run], count: Int, stays: [Stay]) -> Bool {
   (every at, run in runs {
     are_successive(owner_before(at, runs), run.first_owner, stays)
   }) and are_successive(owner_before(runs.size, runs), count, stays)
@@ -87,6 +94,8 @@ pub spec fn are_successive(previous: Size?, next: Int, stays: [Stay]) -> Bool {
 }
 
 pub spec fn has_named_owner(day: Int, days: [Int], stays: [Stay]) -> Bool {
+  opaque
+
   any index, stay in stays {
     stay.entry.is_named_owner() and history.began(index, days) <= day <= history.ended(index, days)
   }
