@@ -105,45 +105,29 @@ fn read_entries(text: Str, ends: [Size]) -> List<Entry> {
   found
 }
 
+// Only the first mistake is reported, so the order of these steps decides which one that is.
 fn read_entry(text: Str, link: Link) -> Entry {
   claim if succeeds { result.link == link }
   claim if succeeds { (result.role == :owner) == not has_bracket(text.bytes) }
   claim if succeeds { not text.has(';') }
 
+  // **No phrase is left in the name or the place,** unless it's inside quotes.
+  claim before read_details(rest) { not phrases.begins(rest) and not phrases.has_unquoted(rest) }
+
   role: Role = if text.bytes.any(is_bracket) { :dealer } else { :owner }
   (manner, body) = unwrap(text, role)
-  var fields = split_fields(body)
-  var span = Span {}
-  last = unicode.trim(fields[fields.size - 1])
-  if fields.size > 1 and looks_like_dates(last) {
-    fields.remove(fields.size - 1)
-    span = dates.read_span(last) else fail Refusal.bad_dates(last)
-  }
+  if phrases.begins(body) { fail Refusal.blank_field }  // The first phrase has no name after it.
+  if phrases.find_unquoted(body) is some(found) { fail Refusal.misplaced_phrase(found) }
 
-  words = fields.map(field => read_words(field))
-  var name_end = 1
-  while name_end < fields.size and punctuation.is_name_suffix(fields[name_end]) { name_end += 1 }
-
-  before_dates = unicode.trim(fields[fields.size - 1])
-  if span != Span {} and name_end < fields.size and dates.may_belong_to_date(before_dates) {
-    fail Refusal.doubtful_place(before_dates)
-  }
-
+  Details { name, place, span } = read_details(body)
   if role == :dealer and manner is some(found) { fail Refusal.dealer_phrase(found) }
-
-  name = words[..name_end].join(", ")
-  place = words[name_end..].join(", ")
   Entry { name, place, role, link, manner, span }
 }
 
-// Takes off an entry's phrase and a dealer's brackets, which may come in either order.
+// Takes off an entry's first phrase and a dealer's brackets. A dealer may have no phrase, but one
+// is looked for both before the brackets and inside them, so that the refusal can name it.
 fn unwrap(text: Str, role: Role) -> (Manner?, Str) {
   claim if succeeds and text.has(';') { result.1.has(';') }
-
-  // **No phrase is left in the name or the place,** unless it's inside quotes.
-  claim if succeeds {
-    not phrases.begins(result.1) and not phrases.has_unquoted(result.1)
-  }
 
   // **With no phrase, only the brackets are taken off.**
   claim if succeeds and result.0 is none {
@@ -154,12 +138,10 @@ fn unwrap(text: Str, role: Role) -> (Manner?, Str) {
     }
   }
 
-  (outer, rest) = phrases.split(text)
-  inside = if role == :dealer { inside_brackets(rest) } else { rest }
-  (manner, body) = if outer is none { phrases.split(inside) } else { (outer, inside) }
-  if phrases.begins(body) { fail Refusal.blank_field }  // The first phrase has no name after it.
-  if phrases.find_unquoted(body) is some(found) { fail Refusal.misplaced_phrase(found) }
-  (manner, body)
+  (manner, rest) = phrases.split(text)
+  if role == :owner { return (manner, rest) }
+  inside = inside_brackets(rest)
+  if manner is none { phrases.split(inside) } else { (manner, inside) }
 }
 
 fn is_bracket(byte: u8) -> Bool { byte is '[' | ']' | '(' | ')' }
@@ -172,6 +154,39 @@ fn inside_brackets(text: Str) -> Str {
     or (entry.starts_with("(") and entry.ends_with(")"))
   if not is_enclosed or entry.bytes.count(is_bracket) != 2 { fail Refusal.stray_bracket(entry) }
   entry[1..entry.size - 1]
+}
+
+data Details { name: Text, place: Text, span: Span }
+
+// Reads "NAME, PLACE, DATES", where only the name is needed.
+fn read_details(text: Str) -> Details {
+  claim if succeeds { not text.has(';') }
+
+  all_fields = split_fields(text)
+  (fields, span) = split_off_dates(all_fields)
+  words = fields.map(field => read_words(field))
+  name_size = count_name_fields(fields)
+  if span != Span {} { check_place_before_dates(fields[name_size..]) }
+  Details { name: words[..name_size].join(", "), place: words[name_size..].join(", "), span }
+}
+
+// The first field is always the name, so it's never taken for dates.
+fn split_off_dates(fields: [Str]) -> ([Str], Span) {
+  last = unicode.trim(fields[fields.size - 1])
+  if fields.size == 1 or not looks_like_dates(last) { return (fields, Span {}) }
+  (fields[..fields.size - 1], dates.read_span(last) else fail Refusal.bad_dates(last))
+}
+
+// The name is the first field and the suffixes right after it, as in "John Keel, Jr.".
+fn count_name_fields(fields: [Str]) -> Size {
+  var count: Size = 1
+  while count < fields.size and punctuation.is_name_suffix(fields[count]) { count += 1 }
+  count
+}
+
+fn check_place_before_dates(place: [Str]) {
+  last = unicode.trim(place.last() else return)
+  if dates.may_belong_to_date(last) { fail Refusal.doubtful_place(last) }
 }
 
 // Splits at the commas that are outside quotes.
