@@ -1,13 +1,10 @@
-import ./catalogue
 import ./dates
-import ./reader
+import ./samples { loan, timeline_of, work_of }
 
 // Audits one work from 1933 to 1945.
-fn audit_of(line: Str, rows: [Str] = [], held_by: Text? = none) -> Audit {
-  work = catalogue.read("work: Pears\nline: {line}\n{rows.join("\n")}").remove(0)
+fn audit_of(line: Str, rows: [Text] = [], held_by: Text? = none) -> Audit {
   period = dates.read_period("1933 to 1945") else panic("bad period")
-  built = timeline.build(reader.read_line(work.line), work.exhibitions)
-  of(built, work.made, Question { period, held_by })
+  of(timeline_of(line, rows), work_of(line, rows).made, Question { period, held_by })
 }
 
 test "the current owner is matched as a lender is" {
@@ -36,7 +33,7 @@ test "a current owner closes only the last hole, and only if no end is written" 
 }
 
 test "a loan that's no lead doesn't keep the hole after the current owner" {
-  loan = "exhibition: " + each(
+  row = "exhibition: " + each(
     "1940 | Salon | Unknown",
     "1946 | Salon | Unknown",
     "1946 | Salon",
@@ -46,13 +43,13 @@ test "a loan that's no lead doesn't keep the hole after the current owner" {
     "before 1930 | Salon | Cy",
   )
 
-  expect audit_of("Ben, 1920.", [loan], held_by: "Ben").verdict() == :documented
+  expect audit_of("Ben, 1920.", [row], held_by: "Ben").verdict() == :documented
 }
 
 // The leads of each hole, when Ben is the current owner and Cy lent the work at these times.
 fn leads_of(line: Str, times: [Str], held_by: Text? = "Ben") -> List<List<Size>> {
-  rows = times.map(when => "exhibition: {when} | Salon | Cy")
-  :checked(_, found) = audit_of(line, rows.map(row => row[..]), held_by) else panic("unchecked")
+  rows = times.map(when => loan(when, "Cy"))
+  :checked(_, found) = audit_of(line, rows, held_by) else panic("unchecked")
   found.map(hole => hole.leads)
 }
 
@@ -103,7 +100,7 @@ test "a work is not yet made if the first day that it allows is after the period
 }
 
 test "days before the making are cut from the holes" {
-  rows = ["made: after 1939", "exhibition: 1940 | Salon | Cy"]
+  rows: List<Text> = ["made: after 1939", "exhibition: 1940 | Salon | Cy"]
   :checked(_, [hole]) = audit_of("Ada, 1950 to 1960.", rows) else panic("expected one hole")
   expect hole.possible.describe_stretch() == "1940 to 1945" and hole.certain == hole.possible
   expect hole.leads == [0]

@@ -1,10 +1,8 @@
-import ./reader
-
-fn stays_of(line: Str) -> List<Stay> { timeline.build(reader.read_line(line), []).stays }
+import ./samples { timeline_of }
 
 // Gives each gap's certain days and its possible days.
 fn gaps_in(line: Str) -> List<Text> {
-  gaps_of(stays_of(line)).map(gap => {
+  gaps_of(timeline_of(line).stays).map(gap => {
     period = gap.period else return "disputed"
     "{period.certain?.describe_stretch() else "none"} / {period.possible.describe_stretch()}"
   })
@@ -36,5 +34,6 @@ test "a gap beside a disputed date has no length" {
 }
 
 test "a dealer's owner isn't looked for across a gap" {
-  expect previous_owners(stays_of("Ada; [Roux]; [Roe]. [Keel]; Ben")) == [none, 0, 0, none, none]
+  expect previous_owners(timeline_of("Ada; [Roux]; [Roe]. [Keel]; Ben").stays)
+    == [none, 0, 0, none, none]
 }

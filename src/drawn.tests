@@ -4,7 +4,7 @@ import ./catalogue { Exhibition }
 import ./dates { Date, Qualifier, Span }
 import ./entries { Entry, Link }
 import ./phrases { Manner }
-import ./reader
+import ./samples { loan, timeline_of }
 import ./timeline { Timeline }
 
 pub data Work { entries: List<Entry>, exhibitions: List<Exhibition> }
@@ -79,23 +79,21 @@ pub fn draw_date(edit rng: random.Rng, near: Int) -> Date? {
 
 // Writes the work as a catalogue, and has the program read that.
 pub fn Work.timeline(self) -> Timeline {
-  var text = "work: Pears\nline: "
+  var line = ""
   for index, entry in @entries {
     if index > 0 {
-      text.add(if entry.link == :direct { "; " } else { ". " })
+      line.add(if entry.link == :direct { "; " } else { ". " })
     }
 
     var fields = copy entry.name
     if entry.manner is some(manner) { fields = "{manner.phrase} {fields}" }
     if not entry.place.is_empty() { fields.add(", {entry.place}") }
     if entry.span != Span {} { fields.add(", {entry.span.describe()}") }
-    text.add(if entry.role == :dealer { "[{fields}]" } else { fields })
+    line.add(if entry.role == :dealer { "[{fields}]" } else { fields })
   }
 
-  for shown in @exhibitions {
-    text.add("\nexhibition: {shown.span.describe()} | {shown.title} | {shown.lender else ""}")
-  }
-
-  work = catalogue.read(text).remove(0)
-  timeline.build(reader.read_line(work.line), work.exhibitions)
+  timeline_of(
+    line,
+    @exhibitions.map(shown => loan(shown.span.describe(), shown.lender, shown.title)),
+  )
 }

@@ -1,5 +1,4 @@
-import ./catalogue { Exhibition }
-import ./reader
+import ./samples { loan, timeline_of }
 
 const period = dates.read_period("1933 to 1945") else panic("bad period")
 
@@ -12,7 +11,7 @@ fn holes_of(timeline: Timeline) -> List<Hole> {
 
 // Gives the entries on each side of each hole, its certain days and its possible days.
 fn holes_in(line: Str) -> List<Text> {
-  holes_of(timeline.build(reader.read_line(line), [])).map(hole => {
+  holes_of(timeline_of(line)).map(hole => {
     sides = [hole.previous, hole.next].map(side => side.map(owner => "{owner + 1}") else "open")
     certain = hole.certain?.describe_stretch() else "none"
     "{sides.join("-")}: {certain} / {hole.possible.describe_stretch()}"
@@ -48,9 +47,7 @@ test "a hole is kept if it has just one possible day in the period" {
 
 // The line's two holes have the possible days 1933 to 1935, and 1942 to 1945.
 fn has_leads(when: Str, lender: Text? = "Cy") -> List<Bool> {
-  span = dates.read_span(when) else panic("bad dates")
-  entries = reader.read_line("[Roux]; Ada, 1935 to 1942; [Roux].")
-  built = timeline.build(entries, [Exhibition { title: "Salon", span, lender }])
+  built = timeline_of("[Roux]; Ada, 1935 to 1942; [Roux].", [loan(when, lender)])
   holes_of(built).map(hole => hole.leads == [0])
 }
 

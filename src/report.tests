@@ -1,10 +1,7 @@
-import ./catalogue
-import ./reader
+import ./samples { timeline_of }
 
-fn printed(line: Str, exhibitions: [Str] = []) -> Text {
-  rows = exhibitions.map(row => "\nexhibition: {row}").join("")
-  work = catalogue.read("work: Pears\nline: {line}{rows}").remove(0)
-  report = of(timeline.build(reader.read_line(work.line), work.exhibitions))
+fn printed(line: Str, exhibitions: [Text] = []) -> Text {
+  report = of(timeline_of(line, exhibitions.map(row => "exhibition: {row}")))
   page = report.lines.join("\n")
   expect report.has_contradiction == page.contains("CONTRADICTION")
   page
@@ -175,7 +172,7 @@ test "any records make a page, and a date that has moved has evidence under it" 
   }
 
   rows = loans.map(loan => "{loan.dates()} | Salon | {loan.name.name}")
-  page = printed(line, rows.map(row => row[..]))
+  page = printed(line, rows)
   expect page.contains("DISPUTED") == page.contains("The first can't be later")
 
   lines = page.lines()

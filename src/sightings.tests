@@ -2,12 +2,10 @@ import ./catalogue { Exhibition }
 import ./dates { Date, Span }
 import ./drawn { draw_work }
 import ./model as plain { Model }
-import ./reader
+import ./samples { loan, timeline_of }
 
 fn sighting(line: Str, when: Str, lender: Text?) -> Sighting? {
-  span = dates.read_span(when) else panic("bad dates")
-  exhibition = Exhibition { title: "Salon", span, lender }
-  sightings_of(timeline.build(reader.read_line(line), [exhibition]))[0]
+  sightings_of(timeline_of(line, [loan(when, lender)]))[0]
 }
 
 const two_runs = "Ada, 1900; Ben, until 1930. [Roux, 1950]; Ada, 1960 to 1970."

@@ -1,15 +1,7 @@
 import ./dates { Date, Qualifier, Span }
 import ./entries { Link, Role }
 import ./ranges
-import ./reader
-
-fn timeline_of(line: Str, exhibitions: [Exhibition] = []) -> Timeline {
-  build(reader.read_line(line), exhibitions)
-}
-
-fn loan(when: Str, lender: Str) -> Exhibition {
-  Exhibition { title: "Salon", span: dates.read_span(when) else panic("bad dates"), lender }
-}
+import ./samples { loan, timeline_of }
 
 // Gives each entry's start and end.
 fn dates_in(timeline: Timeline) -> List<Text> {
