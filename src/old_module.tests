@@ -3,6 +3,13 @@ import ./dates { Date, Span }
 import ./entries { Link, Role }
 import ./reader
 
+// Has Python write the entries, and expects both readers to get them back.
+pub fn expect_round_trip(written: [Entry]) {
+  line = OldModule.write_line(written)
+  expect reader.read_line(line) == written
+  expect OldModule.split_line(line) == written
+}
+
 test "entries cross to Python and back" {
   line = "Ada, Ghent, 1888; [Roux, until around 2 May 1900]. Ben."
   found = OldModule.split_line(line)
@@ -62,14 +69,11 @@ test "both readers recover whatever Python writes" (drafts: List<Draft>) {
   }
 
   if written.is_empty() { return }
-  line = OldModule.write_line(written)
-  expect reader.read_line(line) == written
-  expect OldModule.split_line(line) == written
+  expect_round_trip(written)
 }
 
 test "a gap after two letters that print as one is read back" {
-  written = [Entry { name: "A\u{e33}" }, Entry { name: "Ben" }]
-  expect reader.read_line(OldModule.write_line(written)) == written
+  expect_round_trip([Entry { name: "A\u{e33}" }, Entry { name: "Ben" }])
 }
 
 // The two readers and the writer each have their own idea of a letter, a capital and a space.
@@ -83,7 +87,5 @@ test "both readers recover a name or a place with any character that Python writ
     written.push(Entry { name: "a-{char}" })
   }
 
-  line = OldModule.write_line(written)
-  expect reader.read_line(line) == written
-  expect OldModule.split_line(line) == written
+  expect_round_trip(written)
 }

@@ -1,6 +1,5 @@
 import ./entries { Entry }
-import ./old_module { OldModule }
-import ./reader
+import ./old_module { OldModule, expect_round_trip }
 
 // Shows the text with a bar in place of each separator.
 fn marked(text: Str) -> Text {
@@ -69,9 +68,7 @@ test "Python writes a gap after any abbreviation so that both readers find it" {
   for word in titles + place_titles + suffixes {
     for name in [word, "Ada {word}", "Ada-{word}", "Ada&{word}", "'{word}", "l’{word}"] {
       written = [Entry { name }, Entry { name: "Ada", place: name }, Entry { name: "Ben" }]
-      line = OldModule.write_line(written)
-      expect reader.read_line(line) == written
-      expect OldModule.split_line(line) == written
+      expect_round_trip(written)
     }
   }
 }

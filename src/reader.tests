@@ -1,7 +1,7 @@
 import sim
 import time
 import ./dates { Date }
-import ./old_module { OldModule }
+import ./old_module { expect_round_trip }
 
 test "a line has owners, dealers, transfers and gaps" {
   expect read_line("Ada Vane, Ghent, Belgium, 1888; [Galerie Roux, until c. 1900]. Ben Keel.") == [
@@ -266,9 +266,7 @@ test "every suffix joins a name, and Python writes it as a name or a place so th
     expect read_line("Ada, {suffix}, Ghent") == [Entry { name: "Ada, {suffix}", place: "Ghent" }]
 
     written = [Entry { name: "Ada, {suffix}" }, Entry { name: suffix, place: suffix }]
-    line = OldModule.write_line(written)
-    expect read_line(line) == written
-    expect OldModule.split_line(line) == written
+    expect_round_trip(written)
   }
 }
 
@@ -302,9 +300,7 @@ test "Python writes any word of a date as a name or a place so that it stays one
   span = each(Span {}, Span { start: date }, Span { end: date }, Span { start: date, end: date })
   for word in date_words.words() {
     written = [Entry { name: word, span }, Entry { name: "Ada", place: word, span }]
-    line = OldModule.write_line(written)
-    expect read_line(line) == written
-    expect OldModule.split_line(line) == written
+    expect_round_trip(written)
   }
 }
 
@@ -366,9 +362,7 @@ test "Python writes a name or a place with any phrase in it so that it stays who
     before => "{before}{start}{after}"
   )
   written = names.flat_map(name => [Entry { name, place: name }, Entry { name, role: :dealer }])
-  line = OldModule.write_line(written)
-  expect read_line(line) == written
-  expect OldModule.split_line(line) == written
+  expect_round_trip(written)
 }
 
 fn draw_phrase(manner: Manner) -> Text {
