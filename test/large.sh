@@ -39,40 +39,39 @@ save(
 save("long_name", "Ada " + "sold by descent given İʼ " * COUNT + " " * 50 * COUNT + "Vane")
 END
 
-# Takes a catalogue, the timeline's exit code, and a text with the number of lines that have it.
+# Takes an exit code, the number of lines that match a pattern, that pattern, and a command.
 check() {
-  "$PROGRAM" compare "$1" > out
+  expected="$1 $2"
+  pattern=$3
+  shift 3
   code=0
-  "$PROGRAM" timeline "$1" > out || code=$?
-  count=$(grep -cF -- "$3" out)
-  [ "$code $count" = "$2 $4" ] || { echo "$1: exit code $code, and $count of '$3'"; exit 1; }
+  "$PROGRAM" "$@" > out || code=$?
+  count=$(grep -c -- "$pattern" out || true)
+  if [ "$code $count" != "$expected" ]; then
+    echo "$*: exit code $code, and $count of '$pattern'"
+    exit 1
+  fi
 }
 
-check many_works 0 ': GAP.' 20000
-check long_line 0 'Dealer, not owner' 13333
-check backward 1 '. Owner: ' 20000
-check one_name 0 'more than one entry' 20000
-check joined 0 'more than one entry' 20000
-check long_name 0 '1. Owner: Ada sold' 1
+check 0 20000 ': GAP\.' timeline many_works
+check 0 13333 'Dealer, not owner' timeline long_line
+check 1 20000 '\. Owner: ' timeline backward
+check 0 20000 'more than one entry' timeline one_name
+check 0 20000 'more than one entry' timeline joined
+check 0 19999 '^  | direct transfer, by sale$' timeline phrases
+check 0 1 '1\. Owner: Ada sold' timeline long_name
 
-# The readers differ on a line with phrases, so this one has its own check.
-"$PROGRAM" timeline phrases > out
-[ "$(grep -c '^  | direct transfer, by sale$' out)" = 19999 ] || { echo "phrases: timeline"; exit 1; }
-code=0
-"$PROGRAM" compare phrases > out || code=$?
-[ "$code $(grep -c 'differs' out)" = "1 20001" ] || { echo "phrases: compare"; exit 1; }
+check 0 20000 'Both readers find the same' compare many_works
+for catalogue in long_line backward one_name joined long_name; do
+  check 0 1 'Both readers find the same' compare "$catalogue"
+done
+check 1 20001 'differs' compare phrases
 
-# The same for an audit, whose period has all of their dates but the loans in 2500.
-check_audit() {
-  code=0
-  "$PROGRAM" audit "$1" "1000 to 2400" --held-by Ada > out || code=$?
-  count=$(grep -cF -- "$3" out)
-  [ "$code $count" = "$2 $4" ] || { echo "$1: audit's exit code $code, and $count of '$3'"; exit 1; }
-}
-
-check_audit many_works 1 'Pears: UNDOCUMENTED' 20000
-check_audit long_line 1 'Dealer, not owner' 13333
-check_audit backward 1 'Its records contradict each other.' 1
-check_audit many_holes 1 'No named owner between' 20001
-check_audit phrases 1 'lead: Otto lent it' 20000
-check_audit long_name 1 '1. Owner: Ada sold' 1
+# This has all of the catalogues' dates but the loans in 2500.
+period='1000 to 2400'
+check 1 20000 'Pears: UNDOCUMENTED' audit many_works "$period" --held-by Ada
+check 1 13333 'Dealer, not owner' audit long_line "$period" --held-by Ada
+check 1 1 'Its records contradict each other\.' audit backward "$period" --held-by Ada
+check 1 20001 'No named owner between' audit many_holes "$period" --held-by Ada
+check 1 20000 'lead: Otto lent it' audit phrases "$period" --held-by Ada
+check 1 1 '1\. Owner: Ada sold' audit long_name "$period" --held-by Ada
