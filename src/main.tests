@@ -55,10 +55,10 @@ test "lost output exits with 3" with scenarios {
   })
 }
 
+// Runs a command with these works as its standard input.
 fn expect_printed(command: Str, works: Str, printed: Str, exit_code: u8 = 0) {
   with_tool(() => {
-    expect run_command("{command} -", input: works)
-      == CommandResult { exit_code, stdout: "{printed}\n" }
+    expect run_command(command, input: works) == CommandResult { exit_code, stdout: "{printed}\n" }
   })
 }
 
@@ -90,7 +90,7 @@ test "a title isn't an owner, so its bearer's loan is no contradiction" with sce
          Lent by Capt. John Keel (entry 2).
     """
 
-  expect_printed("timeline", works, printed)
+  expect_printed("timeline -", works, printed)
 }
 
 test "titles can follow each other, and begin a dealer's name or a place" with scenarios {
@@ -119,7 +119,7 @@ test "titles can follow each other, and begin a dealer's name or a place" with s
       Nothing is recorded after this.
     """
 
-  expect_printed("timeline", works, printed)
+  expect_printed("timeline -", works, printed)
 }
 
 test "a title or a suffix in mid-name is refused" with scenarios {
@@ -138,7 +138,7 @@ test "a title or a suffix in mid-name is refused" with scenarios {
       UNREADABLE: the full stop in "Esq." may or may not be a gap, so put that name or place in quotes
     """
 
-  expect_printed("timeline", works, printed, exit_code: 1)
+  expect_printed("timeline -", works, printed, exit_code: 1)
 }
 
 test "a quoted title is a whole name" with scenarios {
@@ -168,7 +168,7 @@ test "a quoted title is a whole name" with scenarios {
       Nothing is recorded after this.
     """
 
-  expect_printed("timeline", works, printed)
+  expect_printed("timeline -", works, printed)
 }
 
 test "compare shows where the old reader takes a title for an owner" with scenarios {
@@ -193,7 +193,7 @@ test "compare shows where the old reader takes a title for an owner" with scenar
       Both readers find the same 1 entry.
     """
 
-  expect_printed("compare", works, printed, exit_code: 1)
+  expect_printed("compare -", works, printed, exit_code: 1)
 }
 
 test "a full stop before a comma belongs to its word" with scenarios {
@@ -211,7 +211,7 @@ test "a full stop before a comma belongs to its word" with scenarios {
       Nothing is recorded after this.
     """
 
-  expect_printed("timeline", works, printed)
+  expect_printed("timeline -", works, printed)
 }
 
 test "a full stop before a semicolon, a bracket or a gap belongs to its word" with scenarios {
@@ -248,7 +248,7 @@ test "a full stop before a semicolon, a bracket or a gap belongs to its word" wi
       Nothing is recorded after this.
     """
 
-  expect_printed("timeline", works, printed)
+  expect_printed("timeline -", works, printed)
 }
 
 test "digits tell one lender from another" with scenarios {
@@ -276,7 +276,7 @@ test "digits tell one lender from another" with scenarios {
          Lent by Studio 45, who isn't in the line, so it narrows nothing.
     """
 
-  expect_printed("timeline", works, printed)
+  expect_printed("timeline -", works, printed)
 }
 
 test "an S after an ampersand is an initial, and not a possessive" with scenarios {
@@ -290,7 +290,7 @@ test "an S after an ampersand is an initial, and not a possessive" with scenario
       UNREADABLE: the full stop in "&S." may or may not be a gap, so put that name or place in quotes
     """
 
-  expect_printed("timeline", works, printed, exit_code: 1)
+  expect_printed("timeline -", works, printed, exit_code: 1)
 }
 
 test "an anonymous loan doesn't shorten a gap" with scenarios {
@@ -318,7 +318,7 @@ test "an anonymous loan doesn't shorten a gap" with scenarios {
          Lent by Private collection, who isn't identified, so it narrows nothing.
     """
 
-  expect_printed("timeline", works, printed)
+  expect_printed("timeline -", works, printed)
 }
 
 test "an anonymous loan is placed like one with no lender" with scenarios {
@@ -353,7 +353,7 @@ test "an anonymous loan is placed like one with no lender" with scenarios {
          Lent by Vane private collection (entry 2).
     """
 
-  expect_printed("timeline", works, printed)
+  expect_printed("timeline -", works, printed)
 }
 
 test "a father's loan doesn't narrow the dates of his son" with scenarios {
@@ -385,7 +385,7 @@ test "a father's loan doesn't narrow the dates of his son" with scenarios {
          Lent by John Keel Jr. (entry 2).
     """
 
-  expect_printed("timeline", works, printed)
+  expect_printed("timeline -", works, printed)
 }
 
 test "compare shows where the old reader takes a suffix for a place" with scenarios {
@@ -410,7 +410,7 @@ test "compare shows where the old reader takes a suffix for a place" with scenar
       Both readers find the same 4 entries.
     """
 
-  expect_printed("compare", works, printed, exit_code: 1)
+  expect_printed("compare -", works, printed, exit_code: 1)
 }
 
 test "a place that may be part of the date is refused" with scenarios {
@@ -429,7 +429,7 @@ test "a place that may be part of the date is refused" with scenarios {
       UNREADABLE: "May" may be a place or part of the date, so rewrite the date or put that place in quotes
     """
 
-  expect_printed("timeline", works, printed, exit_code: 1)
+  expect_printed("timeline -", works, printed, exit_code: 1)
 }
 
 test "a loan can span two entries of its lender, but not a gap" with scenarios {
@@ -474,7 +474,7 @@ test "a loan can span two entries of its lender, but not a gap" with scenarios {
          CONTRADICTION: none of this lender's entries covers that time.
     """
 
-  expect_printed("timeline", works, printed, exit_code: 1)
+  expect_printed("timeline -", works, printed, exit_code: 1)
 }
 
 test "an anonymous owner matches no lender, and accounts for no exhibition" with scenarios {
@@ -511,7 +511,7 @@ test "an anonymous owner matches no lender, and accounts for no exhibition" with
          CONTRADICTION: the line accounts for that time without this lender (entry 3).
     """
 
-  expect_printed("timeline", works, printed, exit_code: 1)
+  expect_printed("timeline -", works, printed, exit_code: 1)
 }
 
 test "timeline and compare ignore when a work was made" with scenarios {
@@ -520,13 +520,6 @@ test "timeline and compare ignore when a work was made" with scenarios {
     works = "work: Pears\nline: Ada, around 1900; Ben, 1950.\n"
     expect run_command(command, input: works + each("made: 1902", "made: 1960"))
       == run_command(command, input: works)
-  })
-}
-
-fn expect_audit(arguments: Str, works: Str, printed: Str, exit_code: u8 = 0) {
-  with_tool(() => {
-    expect run_command("audit - {arguments}", input: works)
-      == CommandResult { exit_code, stdout: "{printed}\n" }
   })
 }
 
@@ -577,12 +570,12 @@ test "an audit measures holes by the narrowed dates" with scenarios {
     1 documented, 2 uncertain, 1 undocumented, 0 unchecked, 0 not yet made.
     """
 
-  expect_audit("'1933 to 1945'", works, printed, exit_code: 1)
+  expect_printed("audit - '1933 to 1945'", works, printed, exit_code: 1)
 }
 
 test "an audit exits with 0 if nothing needs a look, even with no works" with scenarios {
-  expect_audit(
-    "1940",
+  expect_printed(
+    "audit - 1940",
     "",
     "0 documented, 0 uncertain, 0 undocumented, 0 unchecked, 0 not yet made.",
   )
@@ -656,7 +649,7 @@ test "a dealer after a gap doesn't cover a hole, and an outside lender is a lead
     1 documented, 0 uncertain, 3 undocumented, 0 unchecked, 0 not yet made.
     """
 
-  expect_audit("'1933 to 1945'", works, printed, exit_code: 1)
+  expect_printed("audit - '1933 to 1945'", works, printed, exit_code: 1)
 }
 
 test "an anonymous or doubted owner leaves a hole" with scenarios {
@@ -698,7 +691,7 @@ test "an anonymous or doubted owner leaves a hole" with scenarios {
     1 documented, 0 uncertain, 2 undocumented, 0 unchecked, 0 not yet made.
     """
 
-  expect_audit("'1933 to 1945'", works, printed, exit_code: 1)
+  expect_printed("audit - '1933 to 1945'", works, printed, exit_code: 1)
 }
 
 test "--held-by drops the hole after the current owner, unless it has a lead" with scenarios {
@@ -751,7 +744,7 @@ test "--held-by drops the hole after the current owner, unless it has a lead" wi
     1 documented, 3 uncertain, 1 undocumented, 0 unchecked, 0 not yet made.
     """
 
-  expect_audit("'1933 to 1945' --held-by 'WEXCOMBE MUSEUM'", works, printed, exit_code: 1)
+  expect_printed("audit - '1933 to 1945' --held-by 'WEXCOMBE MUSEUM'", works, printed, exit_code: 1)
 }
 
 test "a work that's not yet made needs no look" with scenarios {
@@ -775,7 +768,7 @@ test "a work that's not yet made needs no look" with scenarios {
     1 documented, 0 uncertain, 0 undocumented, 0 unchecked, 1 not yet made.
     """
 
-  expect_audit("'May 1940'", works, printed)
+  expect_printed("audit - 'May 1940'", works, printed)
 }
 
 test "an unchecked work is given the first reason that applies" with scenarios {
@@ -817,7 +810,7 @@ test "an unchecked work is given the first reason that applies" with scenarios {
     0 documented, 0 uncertain, 1 undocumented, 4 unchecked, 0 not yet made.
     """
 
-  expect_audit("'1933 to 1945'", works, printed, exit_code: 1)
+  expect_printed("audit - '1933 to 1945'", works, printed, exit_code: 1)
 }
 
 test "quoted words and other wordings stay part of the name" with scenarios {
@@ -855,7 +848,7 @@ test "quoted words and other wordings stay part of the name" with scenarios {
       Nothing is recorded after this.
     """
 
-  expect_printed("timeline", works, printed)
+  expect_printed("timeline -", works, printed)
 }
 
 test "a phrase with no name after it is refused" with scenarios {
@@ -869,7 +862,7 @@ test "a phrase with no name after it is refused" with scenarios {
       UNREADABLE: a name or a place is missing
     """
 
-  expect_printed("timeline", works, printed, exit_code: 1)
+  expect_printed("timeline -", works, printed, exit_code: 1)
 }
 
 test "a name is audited without its phrase" with scenarios {
@@ -902,7 +895,7 @@ test "a name is audited without its phrase" with scenarios {
     2 documented, 0 uncertain, 1 undocumented, 0 unchecked, 0 not yet made.
     """
 
-  expect_audit("'1933 to 1945' --held-by 'Wexcombe Museum'", works, printed, exit_code: 1)
+  expect_printed("audit - '1933 to 1945' --held-by 'Wexcombe Museum'", works, printed, exit_code: 1)
 }
 
 test "compare shows where the old reader keeps a phrase in the name" with scenarios {
@@ -923,7 +916,7 @@ test "compare shows where the old reader keeps a phrase in the name" with scenar
       Both readers find the same 2 entries.
     """
 
-  expect_printed("compare", works, printed, exit_code: 1)
+  expect_printed("compare -", works, printed, exit_code: 1)
 }
 
 test "an heir's loan is matched to the name without its phrase" with scenarios {
@@ -957,7 +950,7 @@ test "an heir's loan is matched to the name without its phrase" with scenarios {
          Lent by Ben Vane (entry 2).
     """
 
-  expect_printed("timeline", works, printed)
+  expect_printed("timeline -", works, printed)
 }
 
 test "each phrase is printed above its entry" with scenarios {
@@ -990,7 +983,7 @@ test "each phrase is printed above its entry" with scenarios {
       Nothing is recorded after this.
     """
 
-  expect_printed("timeline", works, printed)
+  expect_printed("timeline -", works, printed)
 }
 
 test "an outside loan after the current owner's start keeps the last hole" with scenarios {
@@ -1028,7 +1021,7 @@ test "an outside loan after the current owner's start keeps the last hole" with 
     2 documented, 1 uncertain, 0 undocumented, 0 unchecked, 0 not yet made.
     """
 
-  expect_audit("'1933 to 1945' --held-by 'Wexcombe Museum'", works, printed, exit_code: 1)
+  expect_printed("audit - '1933 to 1945' --held-by 'Wexcombe Museum'", works, printed, exit_code: 1)
 }
 
 test "a dealer's entry with a phrase is refused, wherever it stands" with scenarios {
@@ -1052,7 +1045,7 @@ test "a dealer's entry with a phrase is refused, wherever it stands" with scenar
       UNREADABLE: "by descent to" passes ownership, but brackets mark a dealer, so remove one or the other
     """
 
-  expect_printed("timeline", works, printed, exit_code: 1)
+  expect_printed("timeline -", works, printed, exit_code: 1)
 }
 
 test "a sale to a dealer is unchecked, but an owner after a dealer may have a phrase"
@@ -1087,7 +1080,7 @@ test "a sale to a dealer is unchecked, but an owner after a dealer may have a ph
     1 documented, 0 uncertain, 1 undocumented, 1 unchecked, 0 not yet made.
     """
 
-  expect_audit("'1933 to 1945'", works, printed, exit_code: 1)
+  expect_printed("audit - '1933 to 1945'", works, printed, exit_code: 1)
 }
 
 test "a phrase that doesn't begin its entry is refused" with scenarios {
@@ -1121,7 +1114,7 @@ test "a phrase that doesn't begin its entry is refused" with scenarios {
       UNREADABLE: a name or a place is missing
     """
 
-  expect_printed("timeline", works, printed, exit_code: 1)
+  expect_printed("timeline -", works, printed, exit_code: 1)
 }
 
 test "compare refuses a phrase in mid-entry, and offers a line that keeps one in quotes"
@@ -1152,7 +1145,7 @@ test "compare refuses a phrase in mid-entry, and offers a line that keeps one in
       Both would agree on: "Capt. Ada Vane", "once sold to Order", 1900; "Goods given to Charity", 1910.
     """
 
-  expect_printed("compare", works, printed, exit_code: 1)
+  expect_printed("compare -", works, printed, exit_code: 1)
 }
 
 test "an outside loan that the line leaves no room for keeps the last hole" with scenarios {
@@ -1196,7 +1189,7 @@ test "an outside loan that the line leaves no room for keeps the last hole" with
     0 documented, 3 uncertain, 0 undocumented, 0 unchecked, 0 not yet made.
     """
 
-  expect_audit("'1933 to 1945' --held-by Museum", works, printed, exit_code: 1)
+  expect_printed("audit - '1933 to 1945' --held-by Museum", works, printed, exit_code: 1)
 }
 
 test "an outside loan is measured from the owners who passed the work on unbroken" with scenarios {
@@ -1240,7 +1233,7 @@ test "an outside loan is measured from the owners who passed the work on unbroke
     3 documented, 1 uncertain, 0 undocumented, 0 unchecked, 0 not yet made.
     """
 
-  expect_audit("'1933 to 1945' --held-by Museum", works, printed, exit_code: 1)
+  expect_printed("audit - '1933 to 1945' --held-by Museum", works, printed, exit_code: 1)
 }
 
 test "an owner's loans are his own, whichever apostrophe his name has" with scenarios {
@@ -1266,7 +1259,7 @@ test "an owner's loans are his own, whichever apostrophe his name has" with scen
     1 documented, 0 uncertain, 0 undocumented, 0 unchecked, 0 not yet made.
     """
 
-  expect_audit("'1933 to 1945'", works, printed)
+  expect_printed("audit - '1933 to 1945'", works, printed)
 }
 
 test "case is ignored in Turkish names, and accents still count" with scenarios {
@@ -1292,7 +1285,7 @@ test "case is ignored in Turkish names, and accents still count" with scenarios 
     1 documented, 0 uncertain, 0 undocumented, 1 unchecked, 0 not yet made.
     """
 
-  expect_audit("'1933 to 1945' --held-by YILMAZ", works, printed, exit_code: 1)
+  expect_printed("audit - '1933 to 1945' --held-by YILMAZ", works, printed, exit_code: 1)
 }
 
 test "a phrase doesn't settle a disputed semicolon" with scenarios {
@@ -1318,7 +1311,7 @@ test "a phrase doesn't settle a disputed semicolon" with scenarios {
          - a direct transfer leaves no time in between
     """
 
-  expect_printed("timeline", works, printed, exit_code: 1)
+  expect_printed("timeline -", works, printed, exit_code: 1)
 }
 
 test "a phrase doesn't close a gap, in a file with a comment and CR LF" with scenarios {
@@ -1392,7 +1385,7 @@ test "compare shows round brackets, two refusals, and a phrase if nothing else d
         new: owner "Cy", undated, by direct transfer
     """
 
-  expect_printed("compare", works, printed, exit_code: 1)
+  expect_printed("compare -", works, printed, exit_code: 1)
 }
 
 test "a second made: stops the audit before anything is printed" with scenarios {
@@ -1437,7 +1430,7 @@ test "an odd apostrophe needs quotes, and a dealer's phrase is the last mistake 
       UNREADABLE: brackets have to enclose one whole entry: [Roux], 1920
     """
 
-  expect_printed("timeline", works, printed, exit_code: 1)
+  expect_printed("timeline -", works, printed, exit_code: 1)
 }
 
 test "the audit's known limits give the answers that README.md warns of" with scenarios {
@@ -1476,7 +1469,7 @@ test "the audit's known limits give the answers that README.md warns of" with sc
     1 documented, 0 uncertain, 1 undocumented, 2 unchecked, 0 not yet made.
     """
 
-  expect_audit("'1933 to 1945'", works, printed, exit_code: 1)
+  expect_printed("audit - '1933 to 1945'", works, printed, exit_code: 1)
 }
 
 test "a late loan is a lead for the last hole alone, even past an anonymous dealer" with scenarios {
@@ -1514,5 +1507,5 @@ test "a late loan is a lead for the last hole alone, even past an anonymous deal
     0 documented, 1 uncertain, 1 undocumented, 0 unchecked, 0 not yet made.
     """
 
-  expect_audit("'1933 to 1945' --held-by Museum", works, printed, exit_code: 1)
+  expect_printed("audit - '1933 to 1945' --held-by Museum", works, printed, exit_code: 1)
 }
