@@ -45,9 +45,22 @@ test "a line that both refuse still needs a look" {
     """
 }
 
+test "a phrase is shown if it's the only difference, as when the readers are out of step" {
+  expect printed("Ada.Ben; sold to Cy; Cy").contains("""
+    Entry 3 differs.
+      old: owner "Cy", undated, by direct transfer
+      new: owner "Cy", undated, by direct transfer, by sale
+    """)
+}
+
 test "a rewritten line that changes the entries isn't offered" {
   OldModule.write_line.answer_next("Ada; Roux.")
   expect not printed("Ada. (Roux).").contains("would agree")
+}
+
+test "no rewritten line is offered if it would lose a phrase" {
+  line = each("Sold to Ada; (Roux).", "(Roux); given to Ada.", `Ada.Ben; sold to "Cy".`)
+  expect not printed(line).contains("would agree")
 }
 
 test "any text can be compared" (line: Text) { expect not compare(line).lines.is_empty() }
@@ -69,17 +82,4 @@ test "a difference in any one part of an entry is shown" {
   comparison = compare(OldModule.write_line(read))
   expect not comparison.is_same
   expect comparison.lines[1].trim_prefix("  old: ") != comparison.lines[2].trim_prefix("  new: ")
-}
-
-test "no rewritten line is offered if it would lose a phrase" {
-  line = each("Sold to Ada; (Roux).", "(Roux); given to Ada.", `Ada.Ben; sold to "Cy".`)
-  expect not printed(line).contains("would agree")
-}
-
-test "a phrase is shown if it's the only difference, as when the readers are out of step" {
-  expect printed("Ada.Ben; sold to Cy; Cy").contains("""
-    Entry 3 differs.
-      old: owner "Cy", undated, by direct transfer
-      new: owner "Cy", undated, by direct transfer, by sale
-    """)
 }

@@ -19,6 +19,8 @@ test "semicolons and full stops separate entries" {
   expect marked("") == ""
 }
 
+// ---- Abbreviations
+
 test "a full stop stays where the entry can't have ended" {
   text = each(
     "Dr. J.-P. Keel, St. Ives, c. 1900 to c. 1910",
@@ -47,6 +49,10 @@ test "a full stop that may be a gap is refused" {
   expect entry_ends("Ada, Washington D.C. Ben") fails DoubtfulStop { word: "C" }
 }
 
+test "the full stop after a numeral is still a gap" {
+  expect marked("Henry IV. Ben, III. Cy, II., Ghent") == "Henry IV| Ben, III| Cy, II., Ghent"
+}
+
 test "an abbreviation is doubtful even if it's joined to what's before it" {
   expect entry_ends("Ada; P.&D. Roux") fails DoubtfulStop { word: "&D" }
   expect entry_ends("Mr.&Mrs. Keel") fails DoubtfulStop { word: "&Mrs" }
@@ -61,6 +67,37 @@ test "a possessive in capitals doesn't end in an initial" {
 test "an S is only a possessive after a letter and an apostrophe" {
   word = each("&S", "Roe&S", "Roe's&S", "'S", "’S", "&'S")
   expect entry_ends("Ada; {each("", "P.", "P. ")}{word}. Roux") fails DoubtfulStop { word }
+}
+
+// ---- Phrases
+
+test "titles and initials can begin a name that follows a phrase" {
+  start = each("sold to ", " By descent to ", "[given to ", "bequeathed to (", "sold to[")
+  expect marked("Ada; {start}Dr. J.-P. Keel. Ben") == "Ada| {start}Dr. J.-P. Keel| Ben"
+  expect entry_ends("{start}X. Ben") fails DoubtfulStop { word: "X" }
+  expect entry_ends("{start}John D. Keel") fails DoubtfulStop { word: "D" }
+}
+
+test "a title is still doubtful after other words, and in a place" {
+  start = each("purchased by ", "by descent ", "then sold to ", "sold to-", "Ada, sold to ")
+  expect entry_ends("{start}St. John") fails DoubtfulStop { word: "St" }
+}
+
+test "a full stop is doubtful if a phrase comes next, so that it hides no gap" {
+  (before, word) = each(("Mr. ", "B"), ("sold to ", "Col"), ("Ada, ", "St"))
+  expect entry_ends("{before}{word}. {each("Sold to", "given to")} Ben") fails DoubtfulStop { word }
+  expect marked("{before}{word}. Given Tolley") == "{before}{word}. Given Tolley"
+}
+
+// ---- Keeping the Python writer and README.md in step
+
+// The writer quotes a lone capital, but leaves longer words of letters as they are.
+test "no two letters are taken for an initial" {
+  for code in 0..=0x10ffff {
+    if Char.of(u32(code)) is some(char) and unicode.is_letter(char) {
+      expect ["A{char}", "{char}A"].filter(word => is_initial(word)) == []
+    }
+  }
 }
 
 // Python has its own lists, so this fails if a word is added here and the writer isn't told.
@@ -79,39 +116,8 @@ test "Python quotes a place that would join the name" {
   }
 }
 
-test "the full stop after a numeral is still a gap" {
-  expect marked("Henry IV. Ben, III. Cy, II., Ghent") == "Henry IV| Ben, III| Cy, II., Ghent"
-}
-
 const readme: [u8] = embed "../README.md"
 
 test "README.md lists every abbreviation" {
   for word in titles + place_titles + suffixes { expect readme.contains(" {word}. ") }
-}
-
-// The writer quotes a lone capital, but leaves longer words of letters as they are.
-test "no two letters are taken for an initial" {
-  for code in 0..=0x10ffff {
-    if Char.of(u32(code)) is some(char) and unicode.is_letter(char) {
-      expect ["A{char}", "{char}A"].filter(word => is_initial(word)) == []
-    }
-  }
-}
-
-test "titles and initials can begin a name that follows a phrase" {
-  start = each("sold to ", " By descent to ", "[given to ", "bequeathed to (", "sold to[")
-  expect marked("Ada; {start}Dr. J.-P. Keel. Ben") == "Ada| {start}Dr. J.-P. Keel| Ben"
-  expect entry_ends("{start}X. Ben") fails DoubtfulStop { word: "X" }
-  expect entry_ends("{start}John D. Keel") fails DoubtfulStop { word: "D" }
-}
-
-test "a title is still doubtful after other words, and in a place" {
-  start = each("purchased by ", "by descent ", "then sold to ", "sold to-", "Ada, sold to ")
-  expect entry_ends("{start}St. John") fails DoubtfulStop { word: "St" }
-}
-
-test "a full stop is doubtful if a phrase comes next, so that it hides no gap" {
-  (before, word) = each(("Mr. ", "B"), ("sold to ", "Col"), ("Ada, ", "St"))
-  expect entry_ends("{before}{word}. {each("Sold to", "given to")} Ben") fails DoubtfulStop { word }
-  expect marked("{before}{word}. Given Tolley") == "{before}{word}. Given Tolley"
 }

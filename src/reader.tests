@@ -3,6 +3,8 @@ import time
 import ./dates { Date }
 import ./old_module { expect_round_trip }
 
+// ---- Entries, and their mistakes
+
 test "a line has owners, dealers, transfers and gaps" {
   expect read_line("Ada Vane, Ghent, Belgium, 1888; [Galerie Roux, until c. 1900]. Ben Keel.") == [
     Entry { name: "Ada Vane", place: "Ghent, Belgium", span: Span { start: Date { year: 1888 } } },
@@ -96,6 +98,8 @@ test "in any jumble that's accepted, every semicolon and bracket counts" (parts:
   expect found.count(entry => entry.link == :direct) == line.count(";")
   expect found.count(entry => entry.role == :dealer) == line.count("[")
 }
+
+// ---- Abbreviations
 
 // The gallery's abbreviations, which are kept apart from the reader's own lists.
 const like_dr =
@@ -211,6 +215,8 @@ test "a space after a full stop keeps it from its word" {
   expect read_line(each("Roe & c. , Paris", "[Roe & c. ]")) fails :bad_words("Roe & c.")
 }
 
+// ---- Fields that aren't places
+
 const after_names = "{like_co} II III IV"
 
 fn draw_suffix() -> Text { draw(after_names) + sim.one_of(["", "."]) }
@@ -304,6 +310,8 @@ test "Python writes any word of a date as a name or a place so that it stays one
   }
 }
 
+// ---- Phrases
+
 test "a phrase isn't part of the name, and may follow a dealer" {
   line = `By descent to Ada, Jr., Ghent; [Roux]; sold to Ben. Given to "Roe 2", Paris`
   expect read_line(line) == [
@@ -354,29 +362,9 @@ test "a phrase that doesn't begin its entry is the reason given" {
   expect read_line("{entry}{each("; Cy", ". Cy", ".")}") fails :misplaced_phrase(:sale)
 }
 
-test "Python writes a name or a place with any phrase in it so that it stays whole" {
-  phrase = each(Manner.all).phrase.replace(" ", each(" ", "  ", "\u{a0}"))
-  start = each(copy phrase, phrase[..1].upper_ascii() + phrase[1..])
-  after = each("", " Ben", "-day", ". Ben", ", Ben")
-  names = ["", "Ada ", "Ada\u{a0}", "Ada,", "re", "re-", "l'", "&"].map(
-    before => "{before}{start}{after}"
-  )
-  written = names.flat_map(name => [Entry { name, place: name }, Entry { name, role: :dealer }])
-  expect_round_trip(written)
-}
-
 fn draw_phrase(manner: Manner) -> Text {
   phrase = manner.phrase.replace(" ", sim.one_of([" ", "  ", "\u{a0}"]))
   sim.one_of([copy phrase, phrase[..1].upper_ascii() + phrase[1..]])
-}
-
-test "abbreviations are read after a phrase just as they are without it" (manner: Manner) {
-  name = sim.one_of([draw_name(), "\"{draw_name()}\""])
-  before = sim.one_of(["", "Ada; ", "Ada. "])
-  after = sim.one_of([".", "; Cy", ". Cy"])
-  var expected = read_line("{before}{name}{after}")
-  expected[if before.is_empty() { 0 } else { 1 }].manner = manner
-  expect read_line("{before}{draw_phrase(manner)} {name}{after}") == expected
 }
 
 test "a dealer's phrase is refused, inside or before the brackets" (manner: Manner) {
@@ -387,6 +375,15 @@ test "a dealer's phrase is refused, inside or before the brackets" (manner: Mann
   start = sim.one_of(["{open}{draw_phrase(manner)} ", "{draw_phrase(manner)} {open}"])
   expect read_line("{before}{start}{name}{close}{after}") fails :dealer_phrase(found)
     and found == manner
+}
+
+test "abbreviations are read after a phrase just as they are without it" (manner: Manner) {
+  name = sim.one_of([draw_name(), "\"{draw_name()}\""])
+  before = sim.one_of(["", "Ada; ", "Ada. "])
+  after = sim.one_of([".", "; Cy", ". Cy"])
+  var expected = read_line("{before}{name}{after}")
+  expected[if before.is_empty() { 0 } else { 1 }].manner = manner
+  expect read_line("{before}{draw_phrase(manner)} {name}{after}") == expected
 }
 
 test "an owner's phrase changes nothing else in any short jumble, even one that's refused" {
@@ -401,6 +398,17 @@ test "an owner's phrase changes nothing else in any short jumble, even one that'
       expect found?.map(entry => Entry { ..entry, manner: none }) == expected
     }
   }
+}
+
+test "Python writes a name or a place with any phrase in it so that it stays whole" {
+  phrase = each(Manner.all).phrase.replace(" ", each(" ", "  ", "\u{a0}"))
+  start = each(copy phrase, phrase[..1].upper_ascii() + phrase[1..])
+  after = each("", " Ben", "-day", ". Ben", ", Ben")
+  names = ["", "Ada ", "Ada\u{a0}", "Ada,", "re", "re-", "l'", "&"].map(
+    before => "{before}{start}{after}"
+  )
+  written = names.flat_map(name => [Entry { name, place: name }, Entry { name, role: :dealer }])
+  expect_round_trip(written)
 }
 
 // One word of a drawn name or place. Those that aren't phrases come close to one.

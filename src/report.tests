@@ -71,6 +71,17 @@ test "a contradiction is explained" {
     """
 }
 
+test "a phrase is added to the line above its entry, and takes no warning away" {
+  page = printed("Given to Ada. Sold to Roux, until 1900; bequeathed to Ben, 1920.")
+  expect page.lines().filter(line => line.contains(" by ")) == [
+    "Nothing is recorded before this, except that it came by gift.",
+    ": GAP. Nothing records how it reached Roux, except that it came by sale.",
+    "? The line has a semicolon here, but the date is disputed, so there may be a gap. It came by bequest.",
+  ]
+
+  expect page.contains("2. Owner: Roux\n") and not page.contains("| direct transfer")
+}
+
 test "an exhibition is named as evidence" {
   page = printed("Ada; Ben.", ["1902 | Salon | Ada", "May 1910 to June 1910 | Expo | Ben"])
   expect page.contains("not before 1902, since Ada lent it to Salon in 1902 (exhibition 1)")
@@ -182,15 +193,4 @@ test "any records make a page, and a date that has moved has evidence under it" 
     has_moved = not shown.ends_with("between {year - 5} and {year + 5}")
     expect has_moved == lines[index + 1].contains("since ")
   }
-}
-
-test "a phrase is added to the line above its entry, and takes no warning away" {
-  page = printed("Given to Ada. Sold to Roux, until 1900; bequeathed to Ben, 1920.")
-  expect page.lines().filter(line => line.contains(" by ")) == [
-    "Nothing is recorded before this, except that it came by gift.",
-    ": GAP. Nothing records how it reached Roux, except that it came by sale.",
-    "? The line has a semicolon here, but the date is disputed, so there may be a gap. It came by bequest.",
-  ]
-
-  expect page.contains("2. Owner: Roux\n") and not page.contains("| direct transfer")
 }

@@ -16,6 +16,10 @@ test "an exhibition is only placed in a gap if it certainly was" {
   expect sighting(two_runs, each("1930", "1950", "around 1933", "after 1935"), lender) is none
 }
 
+test "an exhibition that contradicts itself isn't placed" {
+  expect sighting(two_runs, "1945 to 1935", "Cy") is none
+}
+
 test "a lender who isn't in the line contradicts the owners of that time" {
   expect sighting(two_runs, each("1915", "1890 to 1940"), "Cy") == :lender_left_out(0, 1)
   expect sighting(two_runs, "1965", "Cy") == :lender_left_out(3, 3)
@@ -32,6 +36,24 @@ test "only named owners account for an exhibition's time" {
 
 test "an unknown lender may be the owner behind a dealer, or outside the line's years" {
   expect sighting(two_runs, each("1955", "1890", "1980"), "Cy") is none
+}
+
+test "the line doesn't account for the time at a semicolon that may be a gap" {
+  line = "Ada, 1900 to 1920; Ben, 1925 to 1950."
+  expect sighting(line, "1922", "Cy") is none
+  expect sighting(line, "1910", "Cy") == :lender_left_out(0, 0)
+  expect sighting(line, "1940", "Cy") == :lender_left_out(1, 1)
+  expect sighting("Ada, 1900 to 1920; [Roux, 1920 to 1925]; Ben, 1925 to 1950.", "1922", "Cy")
+    is none
+}
+
+test "a dispute elsewhere doesn't hide that an owner had the work" {
+  expect sighting("Ada, 1900; Ben, 1910; Dee, 1950 to 1940.", "1905", "Cy")
+    == :lender_left_out(0, 1)
+  expect sighting("Dee, 1900 to 1890; Ada; Ben, 1910 to 1920.", "1915", "Cy")
+    == :lender_left_out(1, 2)
+  expect sighting("Dee, 1900 to 1890; Ada, until 1910; Ben, until 1920.", "1915", "Cy")
+    == :lender_left_out(1, 2)
 }
 
 test "a lender with two entries has to fit one of them" {
@@ -60,28 +82,6 @@ test "a gap, a disputed semicolon or anyone else's entry separates a lender's en
   )
 
   expect sighting(line, "1905 to 1915", "Ada") == :outside_lender_entries
-}
-
-test "an exhibition that contradicts itself isn't placed" {
-  expect sighting(two_runs, "1945 to 1935", "Cy") is none
-}
-
-test "the line doesn't account for the time at a semicolon that may be a gap" {
-  line = "Ada, 1900 to 1920; Ben, 1925 to 1950."
-  expect sighting(line, "1922", "Cy") is none
-  expect sighting(line, "1910", "Cy") == :lender_left_out(0, 0)
-  expect sighting(line, "1940", "Cy") == :lender_left_out(1, 1)
-  expect sighting("Ada, 1900 to 1920; [Roux, 1920 to 1925]; Ben, 1925 to 1950.", "1922", "Cy")
-    is none
-}
-
-test "a dispute elsewhere doesn't hide that an owner had the work" {
-  expect sighting("Ada, 1900; Ben, 1910; Dee, 1950 to 1940.", "1905", "Cy")
-    == :lender_left_out(0, 1)
-  expect sighting("Dee, 1900 to 1890; Ada; Ben, 1910 to 1920.", "1915", "Cy")
-    == :lender_left_out(1, 2)
-  expect sighting("Dee, 1900 to 1890; Ada, until 1910; Ben, until 1920.", "1915", "Cy")
-    == :lender_left_out(1, 2)
 }
 
 // Few names and long loans make many of these span several entries of their lender.
