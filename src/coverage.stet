@@ -1,4 +1,4 @@
-// Works out which periods the line documents, and which it doesn't.
+// Works out which days the line documents, and which it doesn't.
 import ./entries { Entry }
 import ./history
 import ./narrowing { Finding, first_day, last_day }
@@ -62,30 +62,30 @@ proof fn owners_span_their_run(days: [Int], stays: [Stay], run: Run) {
 }
 
 // The days between two events: those that are for certain, and all that may be.
-pub data Period { certain: Range?, possible: Range }
+pub data Extent { certain: Range?, possible: Range }
 
 // This is none if either date is disputed, since nothing can be said then.
-pub fn period_between(start: Finding, end: Finding) -> Period? {
+pub fn extent_between(start: Finding, end: Finding) -> Extent? {
   claim (result is none) == (start.is_disputed or end.is_disputed)
 
   // Whichever days the two events really fell on, the certain days are between them, and no day
   // between them is left out of the possible ones.
-  claim if result is some(period) {
+  claim if result is some(extent) {
     every began: Int, ended: Int, day: Int {
       if start.range.allows(began) and end.range.allows(ended) {
-        (if period.certain is some(certain) and certain.allows(day) { began < day < ended })
-          and (if began <= day <= ended { period.possible.allows(day) })
+        (if extent.certain is some(certain) and certain.allows(day) { began < day < ended })
+          and (if began <= day <= ended { extent.possible.allows(day) })
       }
     }
   }
 
   // Every day that has to be between them is called certain, and no other is called possible.
-  claim if result is some(period) {
+  claim if result is some(extent) {
     every day: Day {
       (if last_day(start.range.latest) < day < first_day(end.range.earliest) {
-        period.certain is some(certain) and certain.allows(day)
+        extent.certain is some(certain) and certain.allows(day)
       })
-        and (if period.possible.allows(day) {
+        and (if extent.possible.allows(day) {
           first_day(start.range.earliest) <= day <= last_day(end.range.latest)
         })
     }
@@ -93,7 +93,7 @@ pub fn period_between(start: Finding, end: Finding) -> Period? {
 
   if start.is_disputed or end.is_disputed { return none }
   possible = Range { earliest: start.range.earliest, latest: end.range.latest }
-  Period { certain: days_between(start.range.latest, end.range.earliest), possible }
+  Extent { certain: days_between(start.range.latest, end.range.earliest), possible }
 }
 
 fn days_between(start: Day?, end: Day?) -> Range? {
@@ -103,7 +103,7 @@ fn days_between(start: Day?, end: Day?) -> Range? {
 }
 
 // The undocumented time that comes before the entry `next`.
-pub data Gap { next: Size, period: Period? }
+pub data Gap { next: Size, extent: Extent? }
 
 pub fn gaps_of(stays: [Stay]) -> List<Gap> {
   // **Each of the line's gaps is listed,** and measured between the right two dates.
@@ -116,7 +116,7 @@ pub fn gaps_of(stays: [Stay]) -> List<Gap> {
   claim every gap in result {
     0 < gap.next < stays.size and stays[gap.next].entry.link == :gap and any last in 0..gap.next {
       history.is_last_before(last, gap.next, entries_of(stays))
-        and gap.period == period_between(stays[last].end, stays[gap.next].start)
+        and gap.extent == extent_between(stays[last].end, stays[gap.next].start)
     }
   }
 
@@ -142,7 +142,7 @@ pub fn gaps_of(stays: [Stay]) -> List<Gap> {
     }
 
     prove history.is_last_before(last, next, entries_of(stays))
-    gap = Gap { next, period: period_between(stays[last].end, stays[next].start) }
+    gap = Gap { next, extent: extent_between(stays[last].end, stays[next].start) }
     prove every days: [Int] {
       if fits_stays(days, stays) { is_true_of(gap, days, stays) }
     } by {
@@ -157,11 +157,11 @@ pub fn gaps_of(stays: [Stay]) -> List<Gap> {
 }
 
 spec fn is_true_of(gap: Gap, days: [Int], stays: [Stay]) -> Bool {
-  period = gap.period else return true
+  extent = gap.extent else return true
   every day: Int {
-    (if period.certain is some(certain) and certain.allows(day) {
+    (if extent.certain is some(certain) and certain.allows(day) {
       history.is_inside_gap(day, gap.next, days, stays.size)
-    }) and (if history.touches_gap(day, gap.next, days, stays.size) { period.possible.allows(day) })
+    }) and (if history.touches_gap(day, gap.next, days, stays.size) { extent.possible.allows(day) })
   }
 }
 

@@ -3,8 +3,8 @@ import ./samples { timeline_of }
 // Gives each gap's certain days and its possible days.
 fn gaps_in(line: Str) -> List<Text> {
   gaps_of(timeline_of(line).stays).map(gap => {
-    period = gap.period else return "disputed"
-    "{period.certain?.describe_stretch() else "none"} / {period.possible.describe_stretch()}"
+    extent = gap.extent else return "disputed"
+    "{extent.certain?.describe_stretch() else "none"} / {extent.possible.describe_stretch()}"
   })
 }
 

@@ -187,7 +187,7 @@ fn Search.hole_between(self, previous: Size?, next: Size?) -> Hole? {
 
   start = if previous is some(owner) { @timeline.stays[owner].end } else { long_ago }
   end = if next is some(owner) { @timeline.stays[owner].start } else { far_ahead }
-  whole = coverage.period_between(start, end) else panic("a disputed work isn't searched for holes")
+  whole = coverage.extent_between(start, end) else panic("a disputed work isn't searched for holes")
   possible = try whole.possible.overlap(@period)
   leads = @loans.filter(loan => loan.is_lead_for(possible)).map(loan => loan.exhibition)
   Hole { previous, next, certain: whole.certain?.overlap(@period), possible, leads }

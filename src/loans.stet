@@ -6,11 +6,12 @@ import ./history
 import ./names { is_anonymous, name_key }
 import ./narrowing { Order, keeps_orders }
 
-// Only an exhibition with exactly one matching entry is evidence for a date.
-pub type Lender = unnamed | anonymous | not_in_line | entry(Size) | several(Frozen<Holders>)
+// Only an exhibition with exactly one matching entry is evidence for a date. The lender is `absent`
+// if the catalogue gives none.
+pub type Lender = absent | anonymous | not_in_line | entry(Size) | several(Frozen<LenderEntries>)
 
-// The entries that have one name, in the line's order.
-pub type Holders = List<Size> where every at in 1..it.size { it[at - 1] < it[at] }
+// The positions of the entries that have one lender's name, in the line's order.
+pub type LenderEntries = List<Size> where every at in 1..it.size { it[at - 1] < it[at] }
 
 pub fn find_lenders(entries: [Entry], exhibitions: [Exhibition]) -> List<Lender> {
   // **A loan is tied to an entry exactly when that's the only one with the lender's name,** and
@@ -24,8 +25,8 @@ pub fn find_lenders(entries: [Entry], exhibitions: [Exhibition]) -> List<Lender>
       is_anonymous(entries[done].name) or by_name.has(name_key(entries[done].name))
     }
 
-    invariant every key, holders in by_name {
-      holders.size > 0 and lists_all_named(holders, key, entries, index)
+    invariant every key, positions in by_name {
+      positions.size > 0 and lists_all_named(positions, key, entries, index)
     }
 
     if is_anonymous(entry.name) { continue }
@@ -36,25 +37,26 @@ pub fn find_lenders(entries: [Entry], exhibitions: [Exhibition]) -> List<Lender>
   prove every key, _ in by_name { lenders.has(key) }
   prove every key, lender in lenders { is_lender_named(lender, key, entries) }
   exhibitions.map(exhibition => {
-    name = exhibition.lender else return Lender.unnamed
+    name = exhibition.lender else return Lender.absent
     if is_anonymous(name) { return Lender.anonymous }
     lenders.get(name_key(name)) else Lender.not_in_line
   })
 }
 
 pub spec fn is_lender_of(lender: Lender, exhibition: Exhibition, entries: [Entry]) -> Bool {
-  name = exhibition.lender else return lender is :unnamed
+  name = exhibition.lender else return lender is :absent
   if is_anonymous(name) { return lender is :anonymous }
   is_lender_named(lender, name_key(name), entries)
 }
 
 spec fn is_lender_named(lender: Lender, key: Str, entries: [Entry]) -> Bool {
   match lender {
-    :unnamed | :anonymous => false
+    :absent | :anonymous => false
     :not_in_line => every entry in entries { not answers_to(entry, key) }
-    :entry(holder) => holder < entries.size
-      and every at, entry in entries { answers_to(entry, key) == (at == holder) }
-    :several(holders) => holders.size > 1 and lists_all_named(holders, key, entries, entries.size)
+    :entry(position) => position < entries.size
+      and every at, entry in entries { answers_to(entry, key) == (at == position) }
+    :several(positions) =>
+      positions.size > 1 and lists_all_named(positions, key, entries, entries.size)
   }
 }
 
@@ -62,23 +64,23 @@ spec fn answers_to(entry: Entry, key: Str) -> Bool {
   not is_anonymous(entry.name) and name_key(entry.name) == key
 }
 
-// Of the first `count` entries, `holders` lists those with this name, in order, and no other.
-spec fn lists_all_named(holders: [Size], key: Str, entries: [Entry], count: Int) -> Bool {
-  (every holder in holders {
-    holder < count <= entries.size and answers_to(entries[holder], key)
+// Of the first `count` entries, `positions` lists those with this name, in order, and no other.
+spec fn lists_all_named(positions: [Size], key: Str, entries: [Entry], count: Int) -> Bool {
+  (every position in positions {
+    position < count <= entries.size and answers_to(entries[position], key)
   })
-    and (every at in 1..holders.size { holders[at - 1] < holders[at] })
+    and (every at in 1..positions.size { positions[at - 1] < positions[at] })
     and every at, entry in entries {
-      if at < count and answers_to(entry, key) { holders.has(at) }
+      if at < count and answers_to(entry, key) { positions.has(at) }
     }
 }
 
-pub proof fn holders_rise(holders: Holders, count: Size) {
-  require count <= holders.size
+pub proof fn positions_rise(positions: LenderEntries, count: Size) {
+  require count <= positions.size
 
-  claim every later in 0..count, earlier in 0..later { holders[earlier] < holders[later] }
+  claim every later in 0..count, earlier in 0..later { positions[earlier] < positions[later] }
 
-  if count > 0 { holders_rise(holders, count - 1) }
+  if count > 0 { positions_rise(positions, count - 1) }
 }
 
 // The list is frozen so that all of one lender's exhibitions share it.
@@ -100,9 +102,9 @@ pub fn orders(lenders: [Lender], first_span: Size) -> List<Order> {
     opening = events.start_of(first_span + index)
     closing = events.end_of(first_span + index)
     orders.push(Order { first: opening, second: closing, rule: :exhibition })
-    if lender is :entry(holder) {
-      orders.push(Order { first: events.start_of(holder), second: opening, rule: :loan })
-      orders.push(Order { first: closing, second: events.end_of(holder), rule: :loan })
+    if lender is :entry(position) {
+      orders.push(Order { first: events.start_of(position), second: opening, rule: :loan })
+      orders.push(Order { first: closing, second: events.end_of(position), rule: :loan })
     }
   }
 
@@ -111,7 +113,7 @@ pub fn orders(lenders: [Lender], first_span: Size) -> List<Order> {
 
 pub spec fn are_in_line(lenders: [Lender], entry_count: Int) -> Bool {
   every lender in lenders {
-    if lender is :entry(holder) { holder < entry_count }
+    if lender is :entry(position) { position < entry_count }
   }
 }
 
@@ -124,7 +126,7 @@ pub spec fn fits_loan(days: [Int], lender: Lender, span: Int) -> Bool {
   opened = history.began(span, days)
   closed = history.ended(span, days)
   opened <= closed
-    and if lender is :entry(holder) {
-      history.began(holder, days) <= opened and closed <= history.ended(holder, days)
+    and if lender is :entry(position) {
+      history.began(position, days) <= opened and closed <= history.ended(position, days)
     }
 }

@@ -38,11 +38,11 @@ fn typed(name: Name) -> Text {
   text
 }
 
-fn holders_of(lender: Lender) -> List<Size> {
+fn positions_of(lender: Lender) -> List<Size> {
   match lender {
-    :unnamed | :anonymous | :not_in_line => []
-    :entry(holder) => [holder]
-    :several(holders) => holders.map(holder => holder)
+    :absent | :anonymous | :not_in_line => []
+    :entry(position) => [position]
+    :several(positions) => positions.map(position => position)
   }
 }
 
@@ -55,7 +55,7 @@ test "a lender has just the entries with the same letters, however each is typed
   exhibitions =
     lenders.map(name => Exhibition { title: "Salon", span: Span {}, lender: typed(name) })
   for index, found in find_lenders(line, exhibitions) {
-    expect holders_of(found)
+    expect positions_of(found)
       == List.filled_by(names.size, at => at).filter(at => names[at] == lenders[index])
   }
 }

@@ -88,8 +88,8 @@ pub fn steps_of(work: Work) -> List<Step> {
   for index in 0..work.exhibitions.size {
     opening = 2 * (work.entries.size + index)
     steps.push((opening, opening + 1, :exhibition))
-    if lenders_of(work, index) is [holder] {
-      steps.extend([(2 * holder, opening, :loan), (opening + 1, 2 * holder + 1, :loan)])
+    if lenders_of(work, index) is [position] {
+      steps.extend([(2 * position, opening, :loan), (opening + 1, 2 * position + 1, :loan)])
     }
   }
 
@@ -161,9 +161,9 @@ pub fn Model.sighting(self, exhibition: Int) -> Sighting? {
     may_fit = lenders.any(first => {
       var end = first + 1
       while lenders.has(end) and @is_direct(end) { end += 1 }
-      together = lenders.filter(holder => first <= holder < end)
-      together.any(holder => @events[2 * holder].known.first <= open.first)
-        and together.any(holder => open.last <= @events[2 * holder + 1].known.last)
+      together = lenders.filter(position => first <= position < end)
+      together.any(position => @events[2 * position].known.first <= open.first)
+        and together.any(position => open.last <= @events[2 * position + 1].known.last)
     })
 
     return if may_fit { none } else { :outside_lender_entries }

@@ -22,9 +22,13 @@ pub fn is_doubted(name: Str) -> Bool {
 pub fn name_key(name: Str) -> Text {
   if name.is_ascii() { return without_ignored(name).lower_ascii() }  // This is only for speed.
 
-  folded = unicode.nfd(unicode.name_key(name))  // This comes first, as it can give an apostrophe.
+  // Case is folded, and accents are split off, before any character is dropped. That's because both
+  // can turn a character into one that's ignored: "ŉ" becomes an apostrophe and an n.
+  folded = unicode.nfd(unicode.name_key(name))
   letters = without_ignored(folded)
-  unicode.nfc(with_plain_i(letters))  // This orders accents that an ignored character kept apart.
+
+  // Dropping a character may have brought two accents together, so they're put in order last.
+  unicode.nfc(with_plain_i(letters))
 }
 
 // Turkish pairs I with ı and İ with i, so those four are one letter, and a dot on it is no accent.

@@ -1,5 +1,5 @@
 // Words a timeline for a person to read.
-import ./coverage { Period }
+import ./coverage { Extent }
 import ./dates { Date }
 import ./entries { Entry, Role }
 import ./events
@@ -35,11 +35,11 @@ pub fn of(timeline: Timeline) -> Report {
 
 fn history_lines(timeline: Timeline) -> List<Text> {
   var lines = List<Text>()
-  gaps = Map.of(coverage.gaps_of(timeline.stays), gap => (gap.next, gap.period))
+  gaps = Map.of(coverage.gaps_of(timeline.stays), gap => (gap.next, gap.extent))
   owners = coverage.previous_owners(timeline.stays)
   for index, stay in timeline.stays {
     lines.push(arrival_line(stay))
-    if gaps.get(index) is some(period) { lines.append(gap_lines(period)) }
+    if gaps.get(index) is some(extent) { lines.append(gap_lines(extent)) }
     lines.append(stay_lines(timeline, index))
     if stay.entry.role == :dealer { lines.push(ownership_line(timeline, owners[index])) }
   }
@@ -61,14 +61,14 @@ fn arrival_line(stay: Stay) -> Text {
   }
 }
 
-fn gap_lines(known: Period?) -> List<Text> {
-  period = known else return [":   Its length is unknown, since a date beside it is disputed."]
+fn gap_lines(known: Extent?) -> List<Text> {
+  extent = known else return [":   Its length is unknown, since a date beside it is disputed."]
   var lines = List<Text>()
-  if period.certain is some(days) {
+  if extent.certain is some(days) {
     lines.push(":   certainly undocumented: {days.describe_stretch()}")
   }
 
-  lines.push(":   possibly undocumented: {period.possible.describe_stretch()}")
+  lines.push(":   possibly undocumented: {extent.possible.describe_stretch()}")
   lines
 }
 
@@ -127,8 +127,8 @@ fn showing_lines(showing: Showing, index: Size) -> List<Text> {
   exhibition = showing.exhibition
   loan = if exhibition.lender is some(name) { "Lent by {name}" } else { "No lender is named" }
   use = match showing.lender {
-    :entry(holder) => " (entry {holder + 1})."
-    :unnamed => ", so it narrows nothing."
+    :entry(position) => " (entry {position + 1})."
+    :absent => ", so it narrows nothing."
     :anonymous => ", who isn't identified, so it narrows nothing."
     :not_in_line => ", who isn't in the line, so it narrows nothing."
     :several(_) => ", who has more than one entry, so it narrows nothing."

@@ -2,7 +2,7 @@
 // nothing, but one may be a lead for a gap, or may show that the line is wrong.
 import ./coverage
 import ./history
-import ./loans { Holders }
+import ./loans { LenderEntries }
 import ./ranges { Range }
 import ./runs { Run }
 import ./timeline { Showing, Stay, Timeline, fits_stays }
@@ -58,7 +58,7 @@ pub fn sightings_of(timeline: Timeline) -> List<Sighting?> {
 spec fn Sighting.suits(self, showing: Showing, stays: [Stay]) -> Bool {
   match self {
     :in_gap(next) =>
-      showing.lender is :unnamed | :anonymous | :not_in_line and is_gap_before(next, stays)
+      showing.lender is :absent | :anonymous | :not_in_line and is_gap_before(next, stays)
     :lender_left_out(first, last) =>
       showing.lender is :not_in_line and runs.are_joined_owners(first, last, stays)
     :outside_lender_entries => showing.lender is :several(_)
@@ -85,8 +85,8 @@ spec fn Sighting.is_true(
     return any day in opened..=closed { @is_true_on(day, days, stays.size) }
   }
 
-  showing.lender is :several(holders) and every first in holders, last in holders {
-    if count_together(first, last, holders, stays) {
+  showing.lender is :several(positions) and every first in positions, last in positions {
+    if count_together(first, last, positions, stays) {
       opened < history.began(first, days) or history.ended(last, days) < closed
     }
   }
@@ -94,9 +94,9 @@ spec fn Sighting.is_true(
 
 // Both are the same entry, or only the lender's entries and undisputed semicolons are between them.
 // They can be in either order, since an owner's time may outlast that of the dealer who follows.
-spec fn count_together(one: Int, other: Int, holders: [Size], stays: [Stay]) -> Bool {
+spec fn count_together(one: Int, other: Int, positions: [Size], stays: [Stay]) -> Bool {
   every at in min(one, other) + 1..=max(one, other) {
-    holders.has(at) and at < stays.size and stays[at].arrival is :direct
+    positions.has(at) and at < stays.size and stays[at].arrival is :direct
   }
 }
 
@@ -118,7 +118,7 @@ spec fn Stretch.is_true(self, days: [Int], entry_count: Int) -> Bool {
 }
 
 fn certain_gap(gap: coverage.Gap) -> Stretch? {
-  Stretch { days: try (try gap.period).certain, meaning: :in_gap(gap.next) }
+  Stretch { days: try (try gap.extent).certain, meaning: :in_gap(gap.next) }
 }
 
 fn certainly_owned(stays: [Stay], run: Run) -> Stretch? {
@@ -130,48 +130,48 @@ fn sighting_of(showing: Showing, stays: [Stay], gaps: [Stretch], owned: [Stretch
   if showing.opening.is_disputed { return none }
   match showing.lender {
     :entry(_) => none
-    :several(holders) => {
-      if may_cover(holders, stays, showing) { return none }
+    :several(positions) => {
+      if may_cover(positions, stays, showing) { return none }
       :outside_lender_entries
     }
     :not_in_line => meaning_among(owned, showing) else meaning_among(gaps, showing)
-    :unnamed | :anonymous => meaning_among(gaps, showing)
+    :absent | :anonymous => meaning_among(gaps, showing)
   }
 }
 
 // Says whether the lender may have had the work throughout, in entries that count together.
-fn may_cover(holders: Holders, stays: [Stay], showing: Showing) -> Bool {
+fn may_cover(positions: LenderEntries, stays: [Stay], showing: Showing) -> Bool {
   // **A lender's joined entries count together, and no others do.**
-  claim result == any first in holders, last in holders {
-    may_cover_together(first, last, holders, stays, showing)
+  claim result == any first in positions, last in positions {
+    may_cover_together(first, last, positions, stays, showing)
   }
 
-  claim result or every holder in holders { holder < stays.size }
+  claim result or every position in positions { position < stays.size }
 
   var reaches_opening = false, reaches_closing = false
-  for at, holder in holders {
-    invariant every done in holders[..at] { done < stays.size }
-    invariant reaches_opening == any done in holders[..at] {
-      count_together(done, holders[at - 1], holders, stays)
+  for at, position in positions {
+    invariant every done in positions[..at] { done < stays.size }
+    invariant reaches_opening == any done in positions[..at] {
+      count_together(done, positions[at - 1], positions, stays)
         and may_begin_in_time(stays[done], showing)
     }
 
-    invariant reaches_closing == any done in holders[..at] {
-      count_together(done, holders[at - 1], holders, stays)
+    invariant reaches_closing == any done in positions[..at] {
+      count_together(done, positions[at - 1], positions, stays)
         and may_last_long_enough(stays[done], showing)
     }
 
-    invariant every first in holders[..at], last in holders[..at] {
-      not may_cover_together(first, last, holders, stays, showing)
+    invariant every first in positions[..at], last in positions[..at] {
+      not may_cover_together(first, last, positions, stays, showing)
     }
 
-    stay = stays[holder]
-    is_joined = at > 0 and holders[at - 1] == holder - 1 and stay.arrival is :direct
-    prove every done in holders[..at] {
-      count_together(done, holder, holders, stays)
-        == (is_joined and count_together(done, holders[at - 1], holders, stays))
+    stay = stays[position]
+    is_joined = at > 0 and positions[at - 1] == position - 1 and stay.arrival is :direct
+    prove every done in positions[..at] {
+      count_together(done, position, positions, stays)
+        == (is_joined and count_together(done, positions[at - 1], positions, stays))
     } by {
-      loans.holders_rise(holders, holders.size)
+      loans.positions_rise(positions, positions.size)
     }
 
     reaches_opening = (is_joined and reaches_opening) or may_begin_in_time(stay, showing)
@@ -185,13 +185,13 @@ fn may_cover(holders: Holders, stays: [Stay], showing: Showing) -> Bool {
 spec fn may_cover_together(
   first: Size,
   last: Size,
-  holders: [Size],
+  positions: [Size],
   stays: [Stay],
   showing: Showing,
 ) -> Bool {
   first < stays.size
     and last < stays.size
-    and count_together(first, last, holders, stays)
+    and count_together(first, last, positions, stays)
     and may_begin_in_time(stays[first], showing)
     and may_last_long_enough(stays[last], showing)
 }
