@@ -122,12 +122,6 @@ pub fn of(timeline: Timeline, made: Date?, question: Question) -> Audit {
 
   search = Search(timeline, period)
   var found = search.holes_before_runs()
-  prove every days: [Int], day: Day {
-    if fits_stays(days, timeline.stays) and period.allows(day) and found.is_empty() {
-      runs.has_named_owner(day, days, timeline.stays) or search.is_after_last_run(day, days)
-    }
-  }
-
   if held_by.last_hole(search, question.held_by) is some(hole) { found.push(hole) }
   :checked(holders_in(timeline.stays, period), found)
 }

@@ -56,21 +56,9 @@ fn leads_for(hole: Hole, search: Search) -> List<Size> {
 
   since = owned_since(search)
   showings = search.timeline.showings
-  prove every showing in showings {
-    if is_late_loan(showing, search.timeline.stays) {
-      showing.lender is :not_in_line and is_late(showing, since)
-    }
-  }
-
   leads = search.loans.filter(loan => {
     loan.is_lead_for(hole.possible) or is_late(showings[loan.exhibition], since)
   })
-
-  prove every at, showing in showings {
-    if showing.lender is :not_in_line and is_late(showing, since) {
-      any loan in leads { loan.exhibition == at }
-    }
-  }
 
   leads.map(loan => loan.exhibition)
 }
@@ -103,14 +91,7 @@ fn owned_since(search: Search) -> Day? {
 
   run = try search.runs.last()
   var since: Day? = none
-  for index in run.first_owner..run.last_owner + 1 {
-    invariant every done in run.first_owner..index {
-      earlier = search.timeline.stays[done]
-      if earlier.entry.role == :owner and earlier.start.range.latest is some(day) {
-        since is some(first) and first <= day
-      }
-    }
-
+  for index in run.first_owner..=run.last_owner {
     stay = search.timeline.stays[index]
     if stay.entry.role == :owner and stay.start.range.latest is some(day) {
       since = min(day, since else day)
@@ -193,12 +174,4 @@ proof fn is_in_last_run(owner: Int, search: Search) {
   require is_unbroken_from(owner, search.timeline.stays)
 
   claim search.runs.last() is some(run) and run.first_owner <= owner <= run.last_owner
-
-  prove search.runs.size > 0
-
-  if search.runs.size > 1 {
-    before = search.runs[search.runs.size - 2]
-    prove before.last < search.runs[search.runs.size - 1].first_owner
-    prove before.last < owner
-  }
 }

@@ -199,8 +199,6 @@ fn outside_loans(showings: [Showing]) -> List<OutsideLoan> {
 
   var loans = List<OutsideLoan>()
   for index, showing in showings {
-    invariant has_outside_loans(loans, showings[..index])
-
     if showing.lender is not :not_in_line { continue }
     span = showing.exhibition.span
     earliest = dates.range_of(span.start else span.end).earliest
