@@ -23,8 +23,8 @@
     without a named owner.
 14. No named owner can have owned the work on a day listed under `certainly:`.
 15. `--held-by` never drops a hole with a possible day in the period if it has a lead. That includes
-    an outsider's loan that must have ended after the narrowed start of the current owner, or of a
-    named owner from whom the work reached them with no gap or unnamed owner between.
+    a late loan, which is an outsider's that must have ended after the narrowed start of the current
+    owner, or of a named owner from whom the work reached them with no gap or unnamed owner between.
 
 ## Other rules
 These are the ones that neither SPEC.md nor README.md gives.
@@ -105,8 +105,8 @@ These are the ones that neither SPEC.md nor README.md gives.
   matches nothing.
 
 ### The comparison and the Python writer
-- The comparison goes by position. Where the readers differ and both accept the line, it offers the
-  line as Python would write the new reader's entries, if both then read that the same.
+- The comparison goes by position. It only offers a rewritten line if both readers accept the
+  original, and that line is the new reader's entries as Python would write them.
 - The old reader knows fewer abbreviations, so the comparison shows where it takes a title such as
   `Capt.` for an owner.
 - The writer quotes a name or a place that ends in an abbreviation that either reader knows, or has

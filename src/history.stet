@@ -1,5 +1,5 @@
-// What a line says about time, as NOTES.md words it. Only claims use this, and it shares no code
-// with the program that they check.
+// What a line says about time, as README.md and NOTES.md word it. Only claims use this, and it
+// shares no code with the program that they check.
 //
 // A history gives a day to each event: entry 0 came on `days[0]` and went on `days[1]`, and so on.
 import ./entries { Entry }

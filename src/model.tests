@@ -1,5 +1,5 @@
-// A slow, plain version of the rules in NOTES.md. Of the program's code it uses only the range of a
-// written date, which is proved. Keep it that way, or one slip would change both.
+// A slow, plain version of the rules in README.md and NOTES.md. Of the program's code it uses only
+// the range of a written date, which is proved. Keep it that way, or one slip would change both.
 import ./dates { Date }
 import ./drawn { Work, draw_work }
 import ./entries { Entry }
